@@ -1,0 +1,15 @@
+# Notes
+
+## Open questions about the spec
+- **Does "counts itself" mean the length field, or the whole header?** Real protocols do both, so `Counts` offers both.
+- **Is the size limit for a part, or for the joined message?** It's for the joined payload, without headers, since that's what is buffered. A message of exactly the limit is delivered.
+- **Which header does a message in several parts come with?** Its last part's. Keeping the first one as well would take a second header's worth of buffer.
+
+## Rules that must always hold
+1. I get the same messages, in the same order, however the stream is cut into chunks.
+2. What I wrap comes out at the other end byte for byte, even if it travelled in several parts.
+3. A message over my limit is reported once, none of it is delivered, and the next one is read correctly.
+4. A decoder never holds more than my limit plus one header.
+5. If I read as many bytes as the decoder says it needs, I never wait for a byte beyond the current message.
+6. A stream is only called clean if it ended between two messages.
+7. Nothing that a peer sends can crash or hang my program.
