@@ -65,6 +65,15 @@ pub fn Format.max_frame_payload(self) -> u64 { max_length(@length_size) - @overh
 
 fn max_length(length_size: LengthSize) -> u64 { u64.max_value() >> (64 - 8 * length_size) }
 
+// Returns the size of the payload that a header announces, or none if its length is less than the
+// header bytes that it has to count.
+fn Format.payload_size(self, header: [u8]) -> u64? {
+  require header.size == @header_size
+
+  length = read_number(header[@length_at..@length_at + @length_size], @byte_order)
+  if length < @overhead { none } else { length - @overhead }
+}
+
 // Sets the length in a header, and leaves its other bytes alone.
 fn Format.write_header(self, edit header: [u8], payload_size: u64) {
   require header.size == @header_size, payload_size <= @max_frame_payload()
@@ -74,6 +83,18 @@ fn Format.write_header(self, edit header: [u8], payload_size: u64) {
     @byte_order,
     payload_size + @overhead,
   )
+}
+
+fn read_number(field: [u8], order: ByteOrder) -> u64 {
+  require 1 <= field.size <= 8
+
+  var number: u64 = 0
+  match order {
+    :big_endian => for byte in field { number = (number <<% 8) | u64(byte) }
+    :little_endian => for byte in reverse field { number = (number <<% 8) | u64(byte) }
+  }
+
+  number
 }
 
 fn write_number(edit field: [u8], order: ByteOrder, number: u64) {
