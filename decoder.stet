@@ -6,8 +6,15 @@ pub data Message {
   payload: List<u8>,
 }
 
+// A message that's over the limit. It's reported as soon as a header shows that.
+pub data TooLarge {
+  header: List<u8>,
+  size: i128,  // The size of its payload.
+}
+
 pub type Event =
   | message(Message)
+  | too_large(TooLarge)  // The decoder skips this message, and carries on with the next.
   // This header's length is less than the header bytes that it has to count. Nothing says where the
   // next frame starts, so the decoder ignores the rest of the stream. Close the connection.
   | bad_length(List<u8>)
@@ -32,17 +39,27 @@ type Phase =
 // Reads one stream.
 pub type Decoder {
   format: Format,
+  pub readonly max_message_size: Size,
   phase: Phase = :in_header,
+  is_skipping: Bool = false,
   header: List<u8> = [],   // As much of the current frame's header as has arrived.
   payload: List<u8> = [],  // As much of the current message as has arrived.
 }
+  claim @header.size <= @format.header_size and @payload.size <= @max_message_size
+  claim if @is_skipping { @payload.is_empty() }
   claim match @phase {
     :in_header => @header.size < @format.header_size
-    :in_payload(left) => @header.size == @format.header_size and left > 0
+    :in_payload(left) => @header.size == @format.header_size
+      and left > 0
+      and (@is_skipping or @payload.size + left <= @max_message_size)
     :broken => true
   }
 
-pub fn Decoder.new(format: Format) -> Decoder { Decoder { format } }
+// The limit is on a message's payload. It has no default, since it's how much memory you let the
+// peer take.
+pub fn Decoder.new(format: Format, max_message_size: Size) -> Decoder {
+  Decoder { format, max_message_size }
+}
 
 // Reads all of a chunk, and returns what it completed, in order.
 pub fn Decoder.feed(edit self, chunk: [u8]) -> List<Event> {
@@ -84,6 +101,9 @@ pub fn Decoder.needed(self) -> u64 {
   }
 }
 
+// How many bytes of the stream it's holding. That's never more than the limit plus one header.
+pub fn Decoder.buffered(self) -> Int { @header.size + @payload.size }
+
 // Call this when the stream ends. It fails unless that was between two messages.
 pub fn Decoder.finish(self) fails EndError {
   if @phase is :broken { fail :bad_length }
@@ -94,24 +114,50 @@ pub fn Decoder.finish(self) fails EndError {
 fn Decoder.accept(edit self, bytes: [u8]) -> Event? {
   require 0 < bytes.size <= @needed()
 
-  var left: u64 = 0
-  if @phase is :in_payload(before) {
-    @payload.extend(bytes)
-    left = before - u64(bytes.size)
-  } else {
-    @header.extend(bytes)
-    if @header.size < @format.header_size { return none }
-    left = @format.payload_size(@header) else {
-      @phase = :broken
-      return :bad_length(@header.take())
-    }
+  if @phase is :in_payload(left) { @accept_payload(bytes, left) } else { @accept_header(bytes) }
+}
+
+fn Decoder.accept_header(edit self, bytes: [u8]) -> Event? {
+  @header.extend(bytes)
+  if @header.size < @format.header_size { return none }
+  size = @format.payload_size(@header) else {
+    @phase = :broken
+    return :bad_length(@header.take())
   }
 
-  if left > 0 {
-    @phase = :in_payload(left)
-    return none
+  if size == 0 { return @end_frame() }
+  @phase = :in_payload(size)
+  if size <= u64(@max_message_size) { return none }
+
+  @is_skipping = true
+  :too_large(TooLarge { header: @header, size })
+}
+
+fn Decoder.accept_payload(edit self, bytes: [u8], left: u64) -> Event? {
+  if not @is_skipping {
+    extend_within(edit @payload, bytes, @payload.size + Int(left))
   }
 
+  if u64(bytes.size) == left { return @end_frame() }
+
+  @phase = :in_payload(left - u64(bytes.size))
+  none
+}
+
+fn Decoder.end_frame(edit self) -> Event? {
   @phase = :in_header
-  :message(Message { header: @header.take(), payload: @payload.take() })
+  if not replace(edit @is_skipping, false) {
+    return :message(Message { header: @header.take(), payload: @payload.take() })
+  }
+
+  @header.clear()
+  none
+}
+
+// Appends bytes to a buffer that will never hold more than `most`. Its memory doubles as bytes
+// arrive, so a header alone can't make it large, but stops at `most`, which `extend` would pass.
+fn extend_within(edit buffer: List<u8>, bytes: [u8], most: Size) {
+  capacity = min(1 << u64(buffer.size + bytes.size).bit_width(), most)
+  buffer.reserve_exact(capacity - buffer.size)
+  buffer.extend(bytes)
 }

@@ -1,4 +1,6 @@
 // Short ways to say what a decoder should return.
-import framing { Event, Message }
+import framing { Event, Message, TooLarge }
 
 pub fn message(header: [u8], payload: [u8]) -> Event { :message(Message { header, payload }) }
+
+pub fn too_large(header: [u8], size: i128) -> Event { :too_large(TooLarge { header, size }) }
