@@ -2,14 +2,14 @@
 part of framing
 
 pub data Message {
-  header: List<u8>,  // As it arrived, for other fields such as the message's type.
+  header: List<u8>,  // Its last part's, for other fields such as the message's type.
   payload: List<u8>,
 }
 
 // A message that's over the limit. It's reported as soon as a header shows that.
 pub data TooLarge {
-  header: List<u8>,
-  size: i128,  // The size of its payload.
+  header: List<u8>,  // That of the part that takes it over the limit.
+  min_size: i128,    // Its payload's size up to the end of that part. More parts may follow.
 }
 
 pub type Event =
@@ -33,32 +33,30 @@ EndError is Shown {
 
 type Phase =
   | in_header
-  | in_payload(u64)  // It holds how many of the frame's bytes are still to come.
+  | in_payload(Frame)  // It holds what's still to come of the frame.
   | broken
 
 // Reads one stream.
 pub type Decoder {
   format: Format,
-  pub readonly max_message_size: Size,
   phase: Phase = :in_header,
-  is_skipping: Bool = false,
-  header: List<u8> = [],   // As much of the current frame's header as has arrived.
-  payload: List<u8> = [],  // As much of the current message as has arrived.
+  header: List<u8> = [],  // As much of the current frame's header as has arrived.
+  joiner: Joiner,
 }
-  claim @header.size <= @format.header_size and @payload.size <= @max_message_size
-  claim if @is_skipping { @payload.is_empty() }
+  claim @header.size <= @format.header_size
   claim match @phase {
     :in_header => @header.size < @format.header_size
-    :in_payload(left) => @header.size == @format.header_size
-      and left > 0
-      and (@is_skipping or @payload.size + left <= @max_message_size)
+    :in_payload(rest) => @header.size == @format.header_size
+      and rest.payload_size > 0
+      and @joiner.progress is not :between_messages
+      and not @joiner.would_overflow(rest.payload_size)
     :broken => true
   }
 
-// The limit is on a message's payload. It has no default, since it's how much memory you let the
-// peer take.
+// The limit is on a message's payload, with all of its parts joined. It has no default, since it's
+// how much memory you let the peer take.
 pub fn Decoder.new(format: Format, max_message_size: Size) -> Decoder {
-  Decoder { format, max_message_size }
+  Decoder { format, joiner: Joiner { limit: max_message_size } }
 }
 
 // Reads all of a chunk, and returns what it completed, in order.
@@ -96,68 +94,50 @@ pub fn Decoder.feed_until_event(edit self, chunk: [u8]) -> (Size, Event?) {
 pub fn Decoder.needed(self) -> u64 {
   match @phase {
     :in_header => u64(@format.header_size - @header.size)
-    :in_payload(left) => left
+    :in_payload(rest) => rest.payload_size
     :broken => 0
   }
 }
 
 // How many bytes of the stream it's holding. That's never more than the limit plus one header.
-pub fn Decoder.buffered(self) -> Int { @header.size + @payload.size }
+pub fn Decoder.buffered(self) -> Int { @header.size + @joiner.payload.size }
 
 // Call this when the stream ends. It fails unless that was between two messages.
 pub fn Decoder.finish(self) fails EndError {
   if @phase is :broken { fail :bad_length }
-  if not @header.is_empty() { fail :cut_short }
+  if not @header.is_empty() or @joiner.progress is not :between_messages { fail :cut_short }
 }
 
 // Takes in some or all of the bytes that are needed.
 fn Decoder.accept(edit self, bytes: [u8]) -> Event? {
   require 0 < bytes.size <= @needed()
 
-  if @phase is :in_payload(left) { @accept_payload(bytes, left) } else { @accept_header(bytes) }
-}
+  rest = if @phase is :in_payload(before) {
+    @joiner.add(bytes, before)
+    Frame { ..before, payload_size: before.payload_size - u64(bytes.size) }
+  } else {
+    @header.extend(bytes)
+    if @header.size < @format.header_size { return none }
+    frame = @format.read_header(@header) else {
+      @phase = :broken
+      return :bad_length(@header.take())
+    }
 
-fn Decoder.accept_header(edit self, bytes: [u8]) -> Event? {
-  @header.extend(bytes)
-  if @header.size < @format.header_size { return none }
-  size = @format.payload_size(@header) else {
-    @phase = :broken
-    return :bad_length(@header.take())
+    if @joiner.start_part(frame.payload_size) is some(min_size) {
+      @phase = :in_payload(frame)
+      return :too_large(TooLarge { header: @header, min_size })
+    }
+
+    frame
   }
 
-  if size == 0 { return @end_frame() }
-  @phase = :in_payload(size)
-  if size <= u64(@max_message_size) { return none }
-
-  @is_skipping = true
-  :too_large(TooLarge { header: @header, size })
-}
-
-fn Decoder.accept_payload(edit self, bytes: [u8], left: u64) -> Event? {
-  if not @is_skipping {
-    extend_within(edit @payload, bytes, @payload.size + Int(left))
+  if rest.payload_size > 0 {
+    @phase = :in_payload(rest)
+    return none
   }
 
-  if u64(bytes.size) == left { return @end_frame() }
-
-  @phase = :in_payload(left - u64(bytes.size))
-  none
-}
-
-fn Decoder.end_frame(edit self) -> Event? {
   @phase = :in_header
-  if not replace(edit @is_skipping, false) {
-    return :message(Message { header: @header.take(), payload: @payload.take() })
-  }
-
-  @header.clear()
-  none
-}
-
-// Appends bytes to a buffer that will never hold more than `most`. Its memory doubles as bytes
-// arrive, so a header alone can't make it large, but stops at `most`, which `extend` would pass.
-fn extend_within(edit buffer: List<u8>, bytes: [u8], most: Size) {
-  capacity = min(1 << u64(buffer.size + bytes.size).bit_width(), most)
-  buffer.reserve_exact(capacity - buffer.size)
-  buffer.extend(bytes)
+  header = @header.take()
+  if not rest.is_last { return none }
+  :message(Message { header, payload: try @joiner.end_message() })
 }

@@ -1,6 +1,8 @@
 // Cuts a byte stream into whole messages by a length header that you describe.
 //
-// A frame is a header and then a payload. Describe the header with a `Layout`, and make a `Format`
+// A frame is a header and then a payload. A message is one frame, or several, which are its parts.
+//
+// Describe the header with a `Layout`, and make a `Format`
 // of it, whose `wrap` turns a message into bytes to send. A `Decoder` turns the chunks that
 // arrive back into messages. Neither does any input or output.
 
@@ -9,4 +11,4 @@ pub module
 // The peer chooses every byte that's decoded, so no index or sum may be left to a run-time check.
 must not panic
 
-part header, wrap, decoder
+part header, wrap, decoder, joiner

@@ -10,6 +10,19 @@ pub type Counts =
   | from_length   // Also the length field itself and all that follows it, as in PostgreSQL.
   | whole_frame   // Also the whole header.
 
+// What it means when the bit for continued parts is 1.
+pub type BitMeaning = more_follow | last_part
+
+// The bit of a header that says whether more parts of the message follow.
+//
+// It may be inside the length field, and is then no part of the length. If it's the field's top
+// bit, the length is the bits below it. Anywhere else, the bits above it move down one place.
+pub data MoreBit {
+  byte: Size,  // Its byte's position in the header.
+  bit: Size,   // From 0, the least significant, to 7.
+  means: BitMeaning = :more_follow,
+}
+
 // Describes a header. Positions and sizes are in bytes, and the first byte is at 0.
 pub data Layout {
   length_at: Size = 0,
@@ -17,21 +30,38 @@ pub data Layout {
   byte_order: ByteOrder = :big_endian,
   counts: Counts = :payload,
   header_size: Size? = none,  // If it's left out, the header ends with the length field.
+  more_bit: MoreBit? = none,  // If it's left out, every frame is a whole message.
 }
 
-pub type LayoutError = bad_length_size | length_outside_header | no_room_for_payload
+pub type LayoutError =
+  | bad_length_size
+  | length_outside_header
+  | bit_outside_header
+  | no_room_for_payload
 
 LayoutError is Shown {
   fn text(self) -> Text {
     match self {
       :bad_length_size => "the length field has to be 1 to 8 bytes wide"
       :length_outside_header => "the length field doesn't fit in the header"
+      :bit_outside_header => "the bit for continued parts isn't in the header"
       :no_room_for_payload => "the length field is too narrow to count the header and a payload"
     }
   }
 }
 
 type LengthSize = Int where 1 <= it <= 8
+type BitInLength = Int where 0 <= it < 64
+type BitInByte = Int where 0 <= it < 8
+
+// Where the bit for continued parts is.
+type Flag =
+  | absent
+  | in_length(BitInLength)    // It holds the bit's place in the length field's number.
+  | in_byte(Size, BitInByte)  // The byte is outside the length field.
+
+// What a header says about its frame.
+data Frame { payload_size: u64, is_last: Bool }
 
 // A layout that has been checked.
 pub type Format {
@@ -40,7 +70,16 @@ pub type Format {
   length_size: LengthSize,
   byte_order: ByteOrder,
   overhead: u64,  // How many of the header's bytes the length counts.
-} where length_at + length_size <= header_size, overhead < max_length(length_size)
+  flag: Flag,
+  flag_means: BitMeaning,
+}
+  where length_at + length_size <= header_size,
+    overhead < max_length(length_size, flag),
+    match flag {
+      :absent => true
+      :in_length(place) => place < 8 * length_size
+      :in_byte(at, _) => at < length_at or length_at + length_size <= at < header_size
+    }
 
 pub fn Format.new(layout: Layout) -> Format fails LayoutError {
   length_size = LengthSize.of(layout.length_size) else fail :bad_length_size
@@ -56,33 +95,86 @@ pub fn Format.new(layout: Layout) -> Format fails LayoutError {
     :whole_frame => header_size
   })
 
-  if overhead >= max_length(length_size) { fail :no_room_for_payload }
-  Format { header_size, length_at, length_size, byte_order: layout.byte_order, overhead }
+  flag = find_flag(layout, length_size, header_size)
+  if overhead >= max_length(length_size, flag) { fail :no_room_for_payload }
+  Format {
+    header_size,
+    length_at,
+    length_size,
+    byte_order: layout.byte_order,
+    overhead,
+    flag,
+    flag_means: layout.more_bit?.means else :more_follow,
+  }
+}
+
+fn find_flag(layout: Layout, length_size: LengthSize, header_size: Size) -> Flag fails LayoutError {
+  more = layout.more_bit else return :absent
+  if more.byte >= header_size or more.bit >= 8 { fail :bit_outside_header }
+  offset = more.byte - layout.length_at
+  if offset < 0 or offset >= length_size { return :in_byte(more.byte, more.bit) }
+
+  lower_bytes = match layout.byte_order {
+    :big_endian => length_size - 1 - offset
+    :little_endian => offset
+  }
+
+  :in_length(8 * lower_bytes + more.bit)
 }
 
 // The most bytes of payload that one frame can carry.
-pub fn Format.max_frame_payload(self) -> u64 { max_length(@length_size) - @overhead }
+pub fn Format.max_frame_payload(self) -> u64 { max_length(@length_size, @flag) - @overhead }
 
-fn max_length(length_size: LengthSize) -> u64 { u64.max_value() >> (64 - 8 * length_size) }
-
-// Returns the size of the payload that a header announces, or none if its length is less than the
-// header bytes that it has to count.
-fn Format.payload_size(self, header: [u8]) -> u64? {
-  require header.size == @header_size
-
-  length = read_number(header[@length_at..@length_at + @length_size], @byte_order)
-  if length < @overhead { none } else { length - @overhead }
+fn max_length(length_size: LengthSize, flag: Flag) -> u64 {
+  all_ones = u64.max_value() >> (64 - 8 * length_size)
+  if flag is :in_length(_) { all_ones >> 1 } else { all_ones }
 }
 
-// Sets the length in a header, and leaves its other bytes alone.
-fn Format.write_header(self, edit header: [u8], payload_size: u64) {
-  require header.size == @header_size, payload_size <= @max_frame_payload()
+// Returns none if the header's length is less than the header bytes that it has to count.
+fn Format.read_header(self, header: [u8]) -> Frame? {
+  require header.size == @header_size
 
-  write_number(
-    edit header[@length_at..@length_at + @length_size],
-    @byte_order,
-    payload_size + @overhead,
-  )
+  number = read_number(header[@length_at..@length_at + @length_size], @byte_order)
+  (length, is_set) = match @flag {
+    :absent => (number, false)
+    :in_length(place) => remove_bit(number, place)
+    :in_byte(at, bit) => (number, ((header[at] >> bit) & 1) == 1)
+  }
+
+  if length < @overhead { return none }
+  Frame {
+    payload_size: length - @overhead,
+    is_last: @flag is :absent or is_set == (@flag_means is :last_part),
+  }
+}
+
+// Sets the length and the bit for continued parts in a header, and leaves the rest of it alone.
+fn Format.write_header(self, edit header: [u8], frame: Frame) {
+  require header.size == @header_size, frame.payload_size <= @max_frame_payload()
+
+  is_set = frame.is_last == (@flag_means is :last_part)
+  var number = frame.payload_size + @overhead
+  match @flag {
+    :absent => {}
+    :in_length(place) => number = insert_bit(number, place, is_set)
+    :in_byte(at, bit) => header[at] = (header[at] & ~(u8(1) << bit)) | (u8(is_set) << bit)
+  }
+
+  write_number(edit header[@length_at..@length_at + @length_size], @byte_order, number)
+}
+
+// Takes one bit out of a number, and moves the higher ones down.
+fn remove_bit(number: u64, place: BitInLength) -> (u64, Bool) {
+  below = (u64(1) << place) - 1
+  (((number >> 1) & ~below) | (number & below), ((number >> place) & 1) == 1)
+}
+
+// Puts one bit into a number, and moves the higher ones up.
+fn insert_bit(number: u64, place: BitInLength, is_set: Bool) -> u64 {
+  require number < 1 << 63
+
+  below = (u64(1) << place) - 1
+  ((number & ~below) << 1) | (u64(is_set) << place) | (number & below)
 }
 
 fn read_number(field: [u8], order: ByteOrder) -> u64 {

@@ -42,6 +42,6 @@ pub fn Format.wrap_into(
   start = wire.size
   wire.extend(options.header)
   wire.grow_by(@header_size - options.header.size, 0)
-  @write_header(edit wire[start..], u64(payload.size))
+  @write_header(edit wire[start..], Frame { payload_size: u64(payload.size), is_last: true })
   wire.extend(payload)
 }

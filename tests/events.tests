@@ -3,4 +3,6 @@ import framing { Event, Message, TooLarge }
 
 pub fn message(header: [u8], payload: [u8]) -> Event { :message(Message { header, payload }) }
 
-pub fn too_large(header: [u8], size: i128) -> Event { :too_large(TooLarge { header, size }) }
+pub fn too_large(header: [u8], min_size: i128) -> Event {
+  :too_large(TooLarge { header, min_size })
+}

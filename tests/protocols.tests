@@ -1,5 +1,5 @@
 // Formats that several test files use, most of them from real protocols.
-import framing { Format, Layout }
+import framing { Format, Layout, MoreBit }
 
 pub fn one_byte() -> Format { Format(Layout { length_size: 1 }) }
 
@@ -17,5 +17,25 @@ pub fn plan9() -> Format {
     byte_order: :little_endian,
     counts: :whole_frame,
     header_size: 7,
+  })
+}
+
+// One byte, whose top bit says that more parts follow.
+pub fn seven_bits() -> Format {
+  Format(Layout { length_size: 1, more_bit: MoreBit { byte: 0, bit: 7 } })
+}
+
+pub fn onc_rpc() -> Format {
+  Format(Layout { length_size: 4, more_bit: MoreBit { byte: 0, bit: 7, means: :last_part } })
+}
+
+// SQL Server's packets.
+pub fn tds() -> Format {
+  Format(Layout {
+    length_at: 2,
+    length_size: 2,
+    counts: :whole_frame,
+    header_size: 8,
+    more_bit: MoreBit { byte: 1, bit: 0, means: :last_part },
   })
 }

@@ -1,0 +1,46 @@
+// Joining the parts of one message, within the size limit.
+part of framing
+
+type Progress = between_messages | joining | skipping
+
+type Joiner { limit: Size, progress: Progress = :between_messages, payload: List<u8> = [] }
+  claim @payload.size <= @limit
+  claim @progress is :joining or @payload.is_empty()
+
+// Whether this many more bytes would take the message over the limit. That happens only once.
+fn Joiner.would_overflow(self, more: u64) -> Bool {
+  @progress is not :skipping and more > u64(@limit - @payload.size)
+}
+
+// If this part takes its message over the limit, drops the message and returns its size so far.
+fn Joiner.start_part(edit self, size: u64) -> i128? {
+  if @would_overflow(size) {
+    @progress = :skipping
+    return i128(@payload.take().size) + i128(size)
+  }
+
+  if @progress is :between_messages { @progress = :joining }
+  none
+}
+
+// Adds the first bytes of `rest`, which is what's still to come of a part.
+fn Joiner.add(edit self, bytes: [u8], rest: Frame) {
+  require bytes.size <= rest.payload_size, not @would_overflow(rest.payload_size)
+
+  if @progress is not :joining { return }
+  most = if rest.is_last { @payload.size + Int(rest.payload_size) } else { @limit }
+  extend_within(edit @payload, bytes, most)
+}
+
+// Returns the message's payload, or none if it was skipped.
+fn Joiner.end_message(edit self) -> List<u8>? {
+  if replace(edit @progress, :between_messages) is :skipping { none } else { @payload.take() }
+}
+
+// Appends bytes to a buffer that will never hold more than `most`. Its memory doubles as bytes
+// arrive, so a header alone can't make it large, but stops at `most`, which `extend` would pass.
+fn extend_within(edit buffer: List<u8>, bytes: [u8], most: Size) {
+  capacity = min(1 << u64(buffer.size + bytes.size).bit_width(), most)
+  buffer.reserve_exact(capacity - buffer.size)
+  buffer.extend(bytes)
+}
