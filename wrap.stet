@@ -1,14 +1,19 @@
 // Turning an outgoing message into frames.
 part of framing
 
+pub type PartSize = Int where it >= 1
+
 pub data WrapOptions {
   // The header's first bytes, for other fields such as a message's type. The rest are zeros, and
-  // the length is written over both.
+  // the length and the bit for continued parts are written over both. Every part gets them.
   header: [u8] = [],
+  // The most payload to put in one frame. If it's left out, that's all that the length can count.
+  max_part_size: PartSize = Int.max_value(),
 }
 
 pub type WrapError =
-  | payload_too_long(u64)  // It holds the most that would fit.
+  // The format has no bit for continued parts. This holds the most that would fit in one frame.
+  | payload_too_long(Int)
   | header_too_long
 
 WrapError is Shown {
@@ -20,7 +25,7 @@ WrapError is Shown {
   }
 }
 
-// Returns the bytes to send for a message.
+// Returns the bytes to send for a message, in several parts if it doesn't fit in one frame.
 pub fn Format.wrap(self, payload: [u8], options: WrapOptions = WrapOptions {}) -> List<u8>
     fails WrapError {
   var wire = List<u8>()
@@ -36,12 +41,25 @@ pub fn Format.wrap_into(
   options: WrapOptions = WrapOptions {},
 ) fails WrapError {
   if options.header.size > @header_size { fail :header_too_long }
-  room = @max_frame_payload()
-  if u64(payload.size) > room { fail :payload_too_long(room) }
+  room = Int(min(@max_frame_payload(), u64(options.max_part_size)))
+  if payload.size > room and @flag is :absent { fail :payload_too_long(room) }
+
+  var at = 0
+  while payload.size - at > room {
+    @append_frame(edit wire, options.header, payload[at..at + room], false)
+    at += room
+  }
+
+  @append_frame(edit wire, options.header, payload[at..], true)
+}
+
+fn Format.append_frame(self, edit wire: List<u8>, header: [u8], payload: [u8], is_last: Bool) {
+  require header.size <= @header_size, payload.size <= @max_frame_payload()
 
   start = wire.size
-  wire.extend(options.header)
-  wire.grow_by(@header_size - options.header.size, 0)
-  @write_header(edit wire[start..], Frame { payload_size: u64(payload.size), is_last: true })
+  wire.reserve(@header_size + payload.size)
+  wire.extend(header)
+  wire.grow_by(@header_size - header.size, 0)
+  @write_header(edit wire[start..], Frame { payload_size: u64(payload.size), is_last })
   wire.extend(payload)
 }

@@ -1,5 +1,5 @@
 import framing { Format, Layout, WrapOptions }
-import ./protocols { modbus, one_byte, plan9, postgres }
+import ./protocols { modbus, one_byte, plan9, postgres, seven_bits, tds }
 
 test "a length is written in either byte order" {
   payload = List.filled(0x0102, u8(7))
@@ -32,4 +32,22 @@ test "what doesn't fit is refused, and nothing is appended" {
 
   one_byte().wrap_into(edit wire, List.filled(255, u8(0)))
   expect wire.size == 258 and wire[..3] == [1, 'a', 255]
+}
+
+test "a message is only split when it doesn't fit, and never gets an empty last part" {
+  full = List.filled(127, u8(1))
+  expect seven_bits().wrap("") == [0]
+  expect seven_bits().wrap(full) == concat([[0x7f], full])
+  expect seven_bits().wrap(concat([full, "a"])) == concat([[0xff], full, [1], "a"])
+  expect seven_bits().wrap(concat([full, full])) == concat([[0xff], full, [0x7f], full])
+}
+
+test "each part gets the header's other fields, and its own bit" {
+  options = WrapOptions { header: [1, each(0x08, 0x09)], max_part_size: 2 }
+  expect tds().wrap("abc", options)
+    == concat([[1, 0x08, 0, 10, 0, 0, 0, 0], "ab", [1, 0x09, 0, 9, 0, 0, 0, 0], "c"])
+}
+
+test "a format that has no parts can't split a message" {
+  expect one_byte().wrap("abc", WrapOptions { max_part_size: 2 }) fails :payload_too_long(2)
 }
