@@ -52,17 +52,33 @@ pub type Decoder {
       and not @joiner.would_overflow(rest.payload_size)
     :broken => true
   }
+  claim every method {
+    @format == old @format and @joiner.limit == old @joiner.limit
+  }
 
 // The limit is on a message's payload, with all of its parts joined. It has no default, since it's
 // how much memory you let the peer take.
 pub fn Decoder.new(format: Format, max_message_size: Size) -> Decoder {
+  claim every stream: [u8] {
+    result.future(stream) == read_stream(format, max_message_size, stream)
+  }
+
   Decoder { format, joiner: Joiner { limit: max_message_size } }
 }
 
 // Reads all of a chunk, and returns what it completed, in order.
 pub fn Decoder.feed(edit self, chunk: [u8]) -> List<Event> {
+  claim terminates
+  claim every later: [u8] {
+    (old self).future(chunk + later) == outcomes(result) + @future(later)
+  }
+
   var events = List<Event>(), at = 0
   while at < chunk.size {
+    invariant every later: [u8] {
+      (old self).future(chunk + later) == outcomes(events) + @future(chunk[at..] + later)
+    }
+
     (used, event) = @feed_until_event(chunk[at..])
     if event is some(found) { events.push(found) }
     at += used
@@ -75,8 +91,19 @@ pub fn Decoder.feed(edit self, chunk: [u8]) -> List<Event> {
 // If there's no event, it used them all. The others are still yours, to pass in again later or to
 // hand to another protocol.
 pub fn Decoder.feed_until_event(edit self, chunk: [u8]) -> (Size, Event?) {
+  claim terminates
+  claim if result.1 is none { result.0 == chunk.size } else { 0 < result.0 <= chunk.size }
+  claim every later: [u8] {
+    (old self).future(chunk + later)
+      == outcome_if_any(result.1) + @future(chunk[result.0..] + later)
+  }
+
   var at = 0
   while at < chunk.size {
+    invariant every later: [u8] {
+      (old self).future(chunk + later) == @future(chunk[at..] + later)
+    }
+
     if @phase is :broken { break }
     count = Int(min(@needed(), u64(chunk.size - at)))
     event = @accept(chunk[at..at + count])
@@ -92,6 +119,8 @@ pub fn Decoder.feed_until_event(edit self, chunk: [u8]) -> (Size, Event?) {
 //
 // The peer chooses this number, so don't allocate a buffer of its size.
 pub fn Decoder.needed(self) -> u64 {
+  claim @future([]) is [:end(needed, _)] and needed == result
+
   match @phase {
     :in_header => u64(@format.header_size - @header.size)
     :in_payload(rest) => rest.payload_size
@@ -100,10 +129,16 @@ pub fn Decoder.needed(self) -> u64 {
 }
 
 // How many bytes of the stream it's holding. That's never more than the limit plus one header.
-pub fn Decoder.buffered(self) -> Int { @header.size + @joiner.payload.size }
+pub fn Decoder.buffered(self) -> Int {
+  claim result <= @joiner.limit + @format.header_size
+
+  @header.size + @joiner.payload.size
+}
 
 // Call this when the stream ends. It fails unless that was between two messages.
 pub fn Decoder.finish(self) fails EndError {
+  claim @future([]) is [:end(_, is_clean)] and is_clean == succeeds
+
   if @phase is :broken { fail :bad_length }
   if not @header.is_empty() or @joiner.progress is not :between_messages { fail :cut_short }
 }
@@ -111,6 +146,10 @@ pub fn Decoder.finish(self) fails EndError {
 // Takes in some or all of the bytes that are needed.
 fn Decoder.accept(edit self, bytes: [u8]) -> Event? {
   require 0 < bytes.size <= @needed()
+
+  claim every later: [u8] {
+    (old self).future(bytes + later) == outcome_if_any(result) + @future(later)
+  }
 
   rest = if @phase is :in_payload(before) {
     @joiner.add(bytes, before)

@@ -134,6 +134,12 @@ fn max_length(length_size: LengthSize, flag: Flag) -> u64 {
 fn Format.read_header(self, header: [u8]) -> Frame? {
   require header.size == @header_size
 
+  claim if result is some(frame) {
+    frame.payload_size == @announced_size(header) and frame.is_last == @marks_last_part(header)
+  } else {
+    @announced_size(header) < 0
+  }
+
   number = read_number(header[@length_at..@length_at + @length_size], @byte_order)
   (length, is_set) = match @flag {
     :absent => (number, false)
@@ -165,6 +171,8 @@ fn Format.write_header(self, edit header: [u8], frame: Frame) {
 
 // Takes one bit out of a number, and moves the higher ones down.
 fn remove_bit(number: u64, place: BitInLength) -> (u64, Bool) {
+  claim result.0 == without_bit(number, place) and result.1 == has_bit(number, place)
+
   below = (u64(1) << place) - 1
   (((number >> 1) & ~below) | (number & below), ((number >> place) & 1) == 1)
 }
@@ -179,6 +187,8 @@ fn insert_bit(number: u64, place: BitInLength, is_set: Bool) -> u64 {
 
 fn read_number(field: [u8], order: ByteOrder) -> u64 {
   require 1 <= field.size <= 8
+
+  claim result == number_in(field, order)
 
   var number: u64 = 0
   match order {

@@ -1,0 +1,145 @@
+// What a whole stream means, with no chunks or buffers. The package's claims are written in these
+// terms, and none of this is compiled.
+part of framing
+
+// An event, or how the stream stands at its end. A stream's outcomes are its events and one `end`.
+pub spec type Outcome =
+  | message([u8], [u8])   // The header and the payload.
+  | too_large([u8], Int)  // The header and the size so far.
+  | bad_length([u8])
+  | end(Int, Bool)  // How many bytes are needed, and whether this is a clean end.
+
+// What the earlier parts of a message have come to.
+spec type SoFar = nothing | joined([u8]) | dropped
+
+pub spec fn read_stream(format: Format, limit: Int, stream: [u8]) -> [Outcome] {
+  read_frames(format, limit, :nothing, stream)
+}
+
+// Reads a stream that starts with a header.
+spec fn read_frames(format: Format, limit: Int, so_far: SoFar, stream: [u8]) -> [Outcome] {
+  decreases (stream.size, 0)
+
+  if stream.size < format.header_size {
+    return [:end(format.header_size - stream.size, stream.size == 0 and so_far is :nothing)]
+  }
+
+  header = stream[..format.header_size]
+  rest = stream[format.header_size..]
+  size = format.announced_size(header)
+  if size < 0 { return [:bad_length(header), :end(0, false)] }
+
+  is_last = format.marks_last_part(header)
+  if extended(so_far, []) is :joined(payload) and payload.size + size > limit {
+    [Outcome.too_large(header, payload.size + size)]
+      + read_payload(format, limit, :dropped, header, size, is_last, rest)
+  } else {
+    read_payload(format, limit, extended(so_far, []), header, size, is_last, rest)
+  }
+}
+
+// Reads a stream that starts with the last `size` bytes of a frame.
+spec fn read_payload(
+  format: Format,
+  limit: Int,
+  so_far: SoFar,
+  header: [u8],
+  size: Int,
+  is_last: Bool,
+  stream: [u8],
+) -> [Outcome] {
+  require size >= 0
+  decreases (stream.size, 1)
+
+  if stream.size < size { return [:end(size - stream.size, false)] }
+  after = extended(so_far, stream[..size])
+  rest = stream[size..]
+  if not is_last { return read_frames(format, limit, after, rest) }
+
+  later = read_frames(format, limit, :nothing, rest)
+  if after is :joined(payload) { [Outcome.message(header, payload)] + later } else { later }
+}
+
+// The size of a header's payload. It's negative if the length is too small to count the header.
+spec fn Format.announced_size(self, header: [u8]) -> Int {
+  opaque
+
+  require header.size == @header_size
+
+  number = number_in(header[@length_at..@length_at + @length_size], @byte_order)
+  length = if @flag is :in_length(place) { without_bit(number, place) } else { number }
+  length - @overhead
+}
+
+spec fn Format.marks_last_part(self, header: [u8]) -> Bool {
+  opaque
+
+  require header.size == @header_size
+
+  is_set = match @flag {
+    :absent => return true
+    :in_length(place) =>
+      has_bit(number_in(header[@length_at..@length_at + @length_size], @byte_order), place)
+    :in_byte(at, bit) => has_bit(header[at], bit)
+  }
+
+  if @flag_means is :last_part { is_set } else { not is_set }
+}
+
+spec fn number_in(field: [u8], order: ByteOrder) -> Int {
+  match order {
+    :big_endian => big_endian(field)
+    :little_endian => little_endian(field)
+  }
+}
+
+spec fn has_bit(number: Int, place: BitInLength) -> Bool { number / (1 << place) % 2 == 1 }
+
+spec fn without_bit(number: Int, place: BitInLength) -> Int {
+  number / (2 << place) * (1 << place) + number % (1 << place)
+}
+
+spec fn extended(so_far: SoFar, bytes: [u8]) -> SoFar {
+  match so_far {
+    :nothing => :joined(bytes)
+    :joined(payload) => :joined(payload + bytes)
+    :dropped => :dropped
+  }
+}
+
+// What a decoder has yet to report, if this is the rest of its stream.
+pub spec fn Decoder.future(self, stream: [u8]) -> [Outcome] {
+  so_far: SoFar = match @joiner.progress {
+    :between_messages => :nothing
+    :joining => :joined(@joiner.payload)
+    :skipping => :dropped
+  }
+
+  match @phase {
+    :in_header => read_frames(@format, @joiner.limit, so_far, @header + stream)
+    :in_payload(rest) => read_payload(
+      @format,
+      @joiner.limit,
+      so_far,
+      @header,
+      Int(rest.payload_size),
+      rest.is_last,
+      stream,
+    )
+    :broken => [:end(0, false)]
+  }
+}
+
+pub spec fn outcome(event: Event) -> Outcome {
+  match event {
+    :message(message) => :message(message.header, message.payload)
+    :too_large(skipped) => :too_large(skipped.header, Int(skipped.min_size))
+    :bad_length(header) => :bad_length(header)
+  }
+}
+
+pub spec fn outcomes(events: [Event]) -> [Outcome] { events.map(event => outcome(event)) }
+
+pub spec fn outcome_if_any(event: Event?) -> [Outcome] {
+  if event is some(found) { [outcome(found)] } else { [] }
+}

@@ -1,0 +1,39 @@
+// Laws about several calls, each stated on a function that makes them. This file has no
+// "pub module" line, so the package's users can't import it.
+import ./framing { Decoder, Event, Format, Outcome, outcomes, read_stream }
+
+// All that a caller can see of a decoder after it has read some chunks.
+pub data Received { events: List<Event>, needed: u64, is_clean: Bool, buffered: Int }
+
+pub spec fn Received.outcomes(self) -> [Outcome] {
+  outcomes(@events) + [Outcome.end(Int(@needed), @is_clean)]
+}
+
+// What a decoder reports depends only on the stream, and not on how it's cut. The chunks have these
+// sizes, as far as the stream goes, and one more has whatever is left.
+pub fn receive(format: Format, limit: Size, stream: [u8], chunk_sizes: [Size]) -> Received {
+  claim result.outcomes() == read_stream(format, limit, stream)
+  claim result.buffered <= limit + format.header_size
+
+  var decoder = Decoder(format, limit), events = List<Event>(), at = 0
+  for size in chunk_sizes {
+    invariant 0 <= at <= stream.size
+    invariant read_stream(format, limit, stream) == outcomes(events) + decoder.future(stream[at..])
+
+    end = min(at + size, stream.size)
+    prove stream[at..] == stream[at..end] + stream[end..]
+    events.append(decoder.feed(stream[at..end]))
+    at = end
+  }
+
+  prove stream[at..] == stream[at..] + stream[stream.size..]
+  events.append(decoder.feed(stream[at..]))
+  is_clean = {
+    decoder.finish()
+    true
+  } catch _ {
+    false
+  }
+
+  Received { events, needed: decoder.needed(), is_clean, buffered: decoder.buffered() }
+}
