@@ -158,6 +158,9 @@ fn Format.read_header(self, header: [u8]) -> Frame? {
 fn Format.write_header(self, edit header: [u8], frame: Frame) {
   require header.size == @header_size, frame.payload_size <= @max_frame_payload()
 
+  claim @announced_size(header) == frame.payload_size
+  claim @marks_last_part(header) == (frame.is_last or @flag is :absent)
+
   is_set = frame.is_last == (@flag_means is :last_part)
   var number = frame.payload_size + @overhead
   match @flag {
@@ -181,6 +184,8 @@ fn remove_bit(number: u64, place: BitInLength) -> (u64, Bool) {
 fn insert_bit(number: u64, place: BitInLength, is_set: Bool) -> u64 {
   require number < 1 << 63
 
+  claim without_bit(result, place) == number and has_bit(result, place) == is_set
+
   below = (u64(1) << place) - 1
   ((number & ~below) << 1) | (u64(is_set) << place) | (number & below)
 }
@@ -200,7 +205,9 @@ fn read_number(field: [u8], order: ByteOrder) -> u64 {
 }
 
 fn write_number(edit field: [u8], order: ByteOrder, number: u64) {
-  require 1 <= field.size <= 8
+  require 1 <= field.size <= 8, number <= u64.max_value() >> (64 - 8 * field.size)
+
+  claim number_in(field, order) == number
 
   match order {
     :big_endian => field.copy_from(number.be_bytes()[8 - field.size..])

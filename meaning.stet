@@ -143,3 +143,34 @@ pub spec fn outcomes(events: [Event]) -> [Outcome] { events.map(event => outcome
 pub spec fn outcome_if_any(event: Event?) -> [Outcome] {
   if event is some(found) { [outcome(found)] } else { [] }
 }
+
+// Whether these bytes are all the frames of one message, split in any way, and nothing else.
+pub spec fn Format.carries(self, wire: [u8], payload: [u8]) -> Bool {
+  @are_parts(wire, payload, true)
+}
+
+// Whether these bytes are frames that have this payload between them. If `is_whole`, the last one
+// ends the message, and otherwise none does.
+spec fn Format.are_parts(self, wire: [u8], payload: [u8], is_whole: Bool) -> Bool {
+  decreases wire.size
+
+  if wire.size < @header_size { return wire.size == 0 and payload.size == 0 and not is_whole }
+  header = wire[..@header_size]
+  rest = wire[@header_size..]
+  size = @announced_size(header)
+  if not (0 <= size <= min(rest.size, payload.size) and rest[..size] == payload[..size]) {
+    return false
+  }
+
+  if @marks_last_part(header) {
+    return is_whole and size == rest.size and size == payload.size
+  }
+
+  @are_parts(rest[size..], payload[size..], is_whole)
+}
+
+pub spec fn Format.cannot_wrap(self, payload: [u8], options: WrapOptions) -> Bool {
+  options.header.size > @header_size
+    or (@flag is :absent
+      and (payload.size > @max_frame_payload() or payload.size > options.max_part_size))
+}

@@ -28,6 +28,9 @@ WrapError is Shown {
 // Returns the bytes to send for a message, in several parts if it doesn't fit in one frame.
 pub fn Format.wrap(self, payload: [u8], options: WrapOptions = WrapOptions {}) -> List<u8>
     fails WrapError {
+  claim fails == @cannot_wrap(payload, options)
+  claim if succeeds { @carries(result, payload) }
+
   var wire = List<u8>()
   @wrap_into(edit wire, payload, options)
   wire
@@ -40,21 +43,39 @@ pub fn Format.wrap_into(
   payload: [u8],
   options: WrapOptions = WrapOptions {},
 ) fails WrapError {
+  claim terminates
+  claim fails == @cannot_wrap(payload, options)
+  claim if fails {
+    wire == old wire
+  } else {
+    (old wire).is_prefix_of(wire) and @carries(wire[old wire.size..], payload)
+  }
+
   if options.header.size > @header_size { fail :header_too_long }
   room = Int(min(@max_frame_payload(), u64(options.max_part_size)))
   if payload.size > room and @flag is :absent { fail :payload_too_long(room) }
 
   var at = 0
   while payload.size - at > room {
+    invariant 0 <= at <= payload.size and (old wire).is_prefix_of(wire)
+    invariant @are_parts(wire[old wire.size..], payload[..at], false)
+
+    spec written = wire[old wire.size..]
     @append_frame(edit wire, options.header, payload[at..at + room], false)
+    proof parts_join(self, wire[old wire.size..], payload[..at + room], written.size, at, false)
     at += room
   }
 
+  spec written = wire[old wire.size..]
   @append_frame(edit wire, options.header, payload[at..], true)
+  proof parts_join(self, wire[old wire.size..], payload, written.size, at, true)
 }
 
 fn Format.append_frame(self, edit wire: List<u8>, header: [u8], payload: [u8], is_last: Bool) {
   require header.size <= @header_size, payload.size <= @max_frame_payload()
+  require is_last or @flag is not :absent
+
+  claim (old wire).is_prefix_of(wire) and @are_parts(wire[old wire.size..], payload, is_last)
 
   start = wire.size
   wire.reserve(@header_size + payload.size)
