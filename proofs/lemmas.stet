@@ -22,3 +22,79 @@ proof fn parts_join(
     parts_join(format, wire[end..], payload[size..], wire_cut - end, payload_cut - size, is_whole)
   }
 }
+
+// `message_is_read`, for the rest of a message whose earlier parts have come to `so_far`.
+proof fn rest_is_read(
+  format: Format,
+  limit: Int,
+  so_far: SoFar,
+  wire: [u8],
+  payload: [u8],
+  later: [u8],
+) {
+  require format.are_parts(wire, payload, true)
+  decreases wire.size
+
+  spec all = read_frames(format, limit, so_far, wire + later)
+  spec after = read_frames(format, limit, :nothing, later)
+  claim if extended(so_far, payload) is :joined(whole) {
+    all.size > 0 and reports(all[0], whole, limit) and all[1..] == after
+  } else {
+    all == after
+  }
+
+  header = wire[..format.header_size]
+  size = format.announced_size(header)
+  end = format.header_size + size
+  prove (wire + later)[..format.header_size] == header
+  prove (wire + later)[format.header_size..][..size] == payload[..size]
+  prove (wire + later)[format.header_size..][size..] == wire[end..] + later
+  if not format.marks_last_part(header) {
+    rest_is_read(format, limit, :dropped, wire[end..], payload[size..], later)
+    rest_is_read(
+      format,
+      limit,
+      extended(extended(so_far, []), payload[..size]),
+      wire[end..],
+      payload[size..],
+      later,
+    )
+  }
+}
+
+// `unfinished_message_is_awaited`, likewise.
+proof fn rest_is_awaited(
+  format: Format,
+  limit: Int,
+  so_far: SoFar,
+  wire: [u8],
+  payload: [u8],
+  arrived: Int,
+) {
+  require format.are_parts(wire, payload, true), 0 <= arrived < wire.size
+  decreases wire.size
+
+  claim awaits(
+    read_frames(format, limit, so_far, wire[..arrived]),
+    wire.size - arrived,
+    arrived == 0 and so_far is :nothing,
+  )
+
+  header = wire[..format.header_size]
+  size = format.announced_size(header)
+  end = format.header_size + size
+  if arrived >= format.header_size { prove wire[..arrived][..format.header_size] == header }
+  if arrived >= end {
+    prove wire[..arrived][format.header_size..][..size] == payload[..size]
+    prove wire[..arrived][format.header_size..][size..] == wire[end..][..arrived - end]
+    rest_is_awaited(format, limit, :dropped, wire[end..], payload[size..], arrived - end)
+    rest_is_awaited(
+      format,
+      limit,
+      extended(extended(so_far, []), payload[..size]),
+      wire[end..],
+      payload[size..],
+      arrived - end,
+    )
+  }
+}
