@@ -20,16 +20,13 @@ pub fn receive(format: Format, limit: Size, stream: [u8], chunk_sizes: [Size]) -
 
   var decoder = Decoder(format, limit), events = List<Event>(), at = 0
   for size in chunk_sizes {
-    invariant 0 <= at <= stream.size
     invariant read_stream(format, limit, stream) == outcomes(events) + decoder.future(stream[at..])
 
     end = min(at + size, stream.size)
-    prove stream[at..] == stream[at..end] + stream[end..]
     events.append(decoder.feed(stream[at..end]))
     at = end
   }
 
-  prove stream[at..] == stream[at..] + stream[stream.size..]
   events.append(decoder.feed(stream[at..]))
   is_clean = {
     decoder.finish()

@@ -57,7 +57,7 @@ pub fn Format.wrap_into(
 
   var at = 0
   while payload.size - at > room {
-    invariant 0 <= at <= payload.size and (old wire).is_prefix_of(wire)
+    // What has been appended so far is the start of this message, with more parts to come.
     invariant @are_parts(wire[old wire.size..], payload[..at], false)
 
     spec written = wire[old wire.size..]

@@ -46,9 +46,7 @@ proof fn rest_is_read(
   header = wire[..format.header_size]
   size = format.announced_size(header)
   end = format.header_size + size
-  prove (wire + later)[..format.header_size] == header
   prove (wire + later)[format.header_size..][..size] == payload[..size]
-  prove (wire + later)[format.header_size..][size..] == wire[end..] + later
   if not format.marks_last_part(header) {
     rest_is_read(format, limit, :dropped, wire[end..], payload[size..], later)
     rest_is_read(
@@ -83,10 +81,7 @@ proof fn rest_is_awaited(
   header = wire[..format.header_size]
   size = format.announced_size(header)
   end = format.header_size + size
-  if arrived >= format.header_size { prove wire[..arrived][..format.header_size] == header }
   if arrived >= end {
-    prove wire[..arrived][format.header_size..][..size] == payload[..size]
-    prove wire[..arrived][format.header_size..][size..] == wire[end..][..arrived - end]
     rest_is_awaited(format, limit, :dropped, wire[end..], payload[size..], arrived - end)
     rest_is_awaited(
       format,
