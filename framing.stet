@@ -2,9 +2,9 @@
 //
 // A frame is a header and then a payload. A message is one frame, or several, which are its parts.
 //
-// Describe the header with a `Layout`, and make a `Format`
-// of it, whose `wrap` turns a message into bytes to send. A `Decoder` turns the chunks that
-// arrive back into messages. Neither does any input or output.
+// Describe the header with a `Layout`, and make a `Format` of it, whose `wrap` turns a message into
+// bytes to send. A `Decoder` turns the chunks that arrive back into messages. Neither does any
+// input or output.
 
 pub module
 

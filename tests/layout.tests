@@ -34,3 +34,7 @@ test "a bit in the length field leaves one less for the length" {
   )
   expect rooms == [255, 127, 255]
 }
+
+test "a length at the furthest position is refused without overflow" {
+  expect Format(Layout { length_at: 1 << 56, length_size: 8 }) fails :length_outside_header
+}

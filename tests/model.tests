@@ -137,6 +137,28 @@ test "the plain reader gets back what's wrapped" (shape: Shape, outgoing: Outgoi
   expect reading.events is [:message(found)] and found.payload == outgoing.payload
 }
 
+test "each part is as full as it may be, and keeps the header's other bits" (
+  shape: Shape,
+  outgoing: Outgoing,
+) {
+  more_bit = shape.layout().more_bit
+  most = if more_bit is none { 16 } else { outgoing.part_size }
+  wire = wrapped(shape, outgoing)
+  var at = 0
+  while at < wire.size {
+    header = wire[at..at + shape.header_size()]
+    (size, has_more) = plain_header(shape, header)
+    expect if has_more { size == most } else { size <= most }
+    for byte in 0..header.size {
+      if shape.before <= byte < shape.before + shape.width() { continue }
+      ignored = if more_bit is some(more) and more.byte == byte { u8(1) << more.bit } else { 0 }
+      expect (header[byte] | ignored) == (outgoing.header[byte] | ignored)
+    }
+
+    at += header.size + Int(size)
+  }
+}
+
 test "the decoder agrees on wrapped messages" (
   shape: Shape,
   limit: Limit,
