@@ -13,3 +13,12 @@
 5. If I read as many bytes as the decoder says it needs, I never wait for a byte beyond the current message.
 6. A stream is only called clean if it ended between two messages.
 7. Nothing that a peer sends can crash or hang my program.
+
+## Other rules
+- Empty messages and empty parts are allowed, and a message may have any number of parts.
+- After a length that's too small to count its own header, the decoder reports it once, ignores all later bytes and needs 0. Messages before it are still delivered.
+- A stream that ends between two parts, or in a message that's being skipped, is cut short.
+- `finish` changes nothing, so a decoder can still be fed after it.
+- Wrapping fills every part but the last, and only an empty message gets an empty frame.
+- A layout whose length can't count its header and one byte of payload is refused.
+- A decoder reserves memory as payload arrives, and not when a header announces it. It keeps none between messages.

@@ -1,2 +1,83 @@
 # framing
-Cuts a byte stream into whole messages by a length header that you describe. SPEC.md says what it has to do.
+Cuts a byte stream into whole messages by a length header that you describe. It joins messages that are sent in continued parts, skips those over your size limit without buffering them, and wraps outgoing ones. It does no input or output, so it works with any connection, pipe or file.
+
+Add it to a project with `stet add DIR my/framing`, where DIR is this folder.
+
+```stet
+import my/framing { Decoder, EndError, Format, Layout }
+
+fn main() {
+  format = Format(Layout { length_size: 4 })  // A big-endian length of four bytes.
+  wire = format.wrap("hello") + format.wrap("world")
+
+  var decoder = Decoder(format, max_message_size: 1024)  // One for each connection.
+  for chunk in wire.chunks(3) {  // Feed it whatever each read returns.
+    for event in decoder.feed(chunk) {
+      match event {
+        :message(message) => Console.print(message.payload.utf8_lossy())
+        :too_large(skipped) => Console.print("skipped at least {skipped.min_size} bytes")
+        :bad_length(_) => fail EndError.bad_length  // The rest can't be read, so hang up.
+      }
+    }
+  }
+
+  decoder.finish()  // This fails if the stream stopped in the middle of a message.
+}
+```
+
+demo/main.stet does the same with continued parts and a message that's too large. Build it with `stet build demo/main.stet -o tmp/demo`, and run `tmp/demo`.
+
+## Describing a header
+A frame is a header of a fixed size and then a payload. `Format(layout)` fails if the layout is impossible.
+
+| Field of `Layout` | What it says | Default |
+|-|-|-|
+| `length_at` | The position of the length's first byte | 0 |
+| `length_size` | Its width, from 1 to 8 bytes. It's unsigned. | |
+| `byte_order` | `:big_endian` or `:little_endian` | `:big_endian` |
+| `counts` | What it counts: the `:payload`, everything `:after_length`, everything `:from_length` on (so itself too), or the `:whole_frame` | `:payload` |
+| `header_size` | The header's size in bytes | It ends with the length |
+| `more_bit` | The `byte` of the header and the `bit` in it (0 is the lowest) that marks continued parts, and whether a 1 `means` `:more_follow` or `:last_part` | There are no parts |
+
+If that bit is inside the length field, the length is the field's other bits, closed up.
+
+| Protocol | Layout |
+|-|-|
+| PostgreSQL, after startup | `Layout { length_at: 1, length_size: 4, counts: :from_length }` |
+| Modbus TCP | `Layout { length_at: 4, length_size: 2, counts: :after_length, header_size: 7 }` |
+| 9P | `Layout { length_size: 4, byte_order: :little_endian, counts: :whole_frame, header_size: 7 }` |
+| ONC RPC | `Layout { length_size: 4, more_bit: MoreBit { byte: 0, bit: 7, means: :last_part } }` |
+
+It doesn't read headers whose size varies, such as varints, or parts of different messages that are interleaved.
+
+## Calls
+| Call | What it does |
+|-|-|
+| `format.wrap(payload)` | Returns the bytes to send. A payload that doesn't fit in one frame is split into parts, or refused if there's no `more_bit`. |
+| `format.wrap(payload, WrapOptions { header: "Q", max_part_size: 4096 })` | Also sets the header's other bytes, and limits each frame's payload. |
+| `format.wrap_into(edit wire, payload)` | Appends those bytes to a list. |
+| `decoder.feed(chunk)` | Returns the events that the chunk completes. A message has its `payload` and its last part's `header`. |
+| `decoder.feed_until_event(chunk)` | Stops at the first event, and returns `(bytes_used, event?)`. Use it to take one message at a time, or to switch protocols. |
+| `decoder.needed()` | Says how many more bytes complete the current header or frame. The peer chooses that number, so read at most a buffer's worth at a time. |
+| `decoder.buffered()` | Says how many bytes the decoder holds. |
+| `decoder.finish()` | Fails with `:cut_short` or `:bad_length` unless the stream is between two messages. |
+
+The size limit is on a message's joined payload. A message is reported as `:too_large` as soon as a header takes it over the limit, so you can hang up if you'd rather not wait while it's skipped.
+
+## What's proved
+These hold for every `Format` and limit.
+- The events, what's needed and whether the end is clean depend only on the stream, and not on how it's cut into chunks.
+- A message that was wrapped, or split into parts in any other way, gives exactly one event: its payload if it's within the limit, and `:too_large` if it isn't. What follows it is read as if the stream began there.
+- Wrapping fails only if the given header bytes don't fit, or if the payload needs parts and the format has none.
+- A decoder never holds more bytes than its limit plus one header.
+- Partway through a message, it needs at least one byte and no more than the rest of that message, and the end isn't clean. Between messages it is.
+- No call panics or loops forever, whatever the bytes are. Running out of memory isn't covered.
+
+meaning.stet defines what a stream means, and laws.stet and proved.stet state these laws.
+
+## What's only tested
+- That a `Layout` becomes the `Format` that it describes, and that impossible ones are refused. The tests have frames of the protocols above, written by hand, and compare generated layouts and streams with a plain reader.
+- That wrapping keeps the header's other bytes and obeys `max_part_size`, and which of its errors a call fails with.
+- Real sizes. test/large.stet reads 5 million small messages (about 30 ns each, when built), joins 100 MiB from a million parts, and skips 8 GiB.
+
+The bound on a decoder is on its bytes. That the memory reserved for them also stops at the limit was only measured by hand.
