@@ -71,7 +71,7 @@ These hold for every `Format` and limit.
 - Wrapping fails only if the given header bytes don't fit, or if the payload needs parts and the format has none.
 - A decoder never holds more bytes than its limit plus one header.
 - Partway through a message, it needs at least one byte and no more than the rest of that message, and the end isn't clean. Between messages it is.
-- No call panics or loops forever, whatever the bytes are. Running out of memory isn't covered.
+- No call panics or loops forever, whatever the bytes are. Running out of memory isn't covered. A negative limit, or a `max_part_size` below 1, is outside its type, and is caught in your own code.
 
 meaning.stet defines what a stream means, and laws.stet and proved.stet state these laws.
 

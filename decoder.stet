@@ -130,6 +130,7 @@ pub fn Decoder.needed(self) -> u64 {
 
 // How many bytes of the stream it's holding. That's never more than the limit plus one header.
 pub fn Decoder.buffered(self) -> Int {
+  claim result == @header.size + @joiner.payload.size
   claim result <= @joiner.limit + @format.header_size
 
   @header.size + @joiner.payload.size

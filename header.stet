@@ -123,7 +123,12 @@ fn find_flag(layout: Layout, length_size: LengthSize, header_size: Size) -> Flag
 }
 
 // The most bytes of payload that one frame can carry.
-pub fn Format.max_frame_payload(self) -> u64 { max_length(@length_size, @flag) - @overhead }
+pub fn Format.max_frame_payload(self) -> u64 {
+  spec length_bits = 8 * @length_size - (if @flag is :in_length(_) { 1 } else { 0 })
+  claim result + @overhead == (1 << length_bits) - 1
+
+  max_length(@length_size, @flag) - @overhead
+}
 
 fn max_length(length_size: LengthSize, flag: Flag) -> u64 {
   all_ones = u64.max_value() >> (64 - 8 * length_size)
