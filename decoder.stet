@@ -106,7 +106,19 @@ pub fn Decoder.feed_until_event(edit self, chunk: [u8]) -> (Size, Event?) {
 
     if @phase is :broken { break }
     count = Int(min(@needed(), u64(chunk.size - at)))
+    spec before = self
     event = @accept(chunk[at..at + count])
+
+    // Naming this split saves the prover a long search.
+    prove every later: [u8] {
+      before.future(chunk[at..] + later)
+        == outcome_if_any(event) + @future(chunk[at + count..] + later)
+    } by {
+      spec split = chunk[at..at + count] + (chunk[at + count..] + later)
+      prove before.future(split) == outcome_if_any(event) + @future(chunk[at + count..] + later)
+      prove chunk[at..] + later == split
+    }
+
     at += count
     if event is not none { return (at, event) }
   }
@@ -156,7 +168,7 @@ fn Decoder.accept(edit self, bytes: [u8]) -> Event? {
     @joiner.add(bytes, before)
     Frame { ..before, payload_size: before.payload_size - u64(bytes.size) }
   } else {
-    @header.extend(bytes)
+    extend_within(edit @header, bytes, @format.header_size)
     if @header.size < @format.header_size { return none }
     frame = @format.read_header(@header) else {
       @phase = :broken

@@ -25,7 +25,7 @@ fn Joiner.start_part(edit self, size: u64) -> i128? {
 
 // Adds the first bytes of `rest`, which is what's still to come of a part.
 fn Joiner.add(edit self, bytes: [u8], rest: Frame) {
-  require bytes.size <= rest.payload_size, not @would_overflow(rest.payload_size)
+  require 0 < bytes.size <= rest.payload_size, not @would_overflow(rest.payload_size)
 
   if @progress is not :joining { return }
   most = if rest.is_last { @payload.size + Int(rest.payload_size) } else { @limit }
@@ -40,7 +40,22 @@ fn Joiner.end_message(edit self) -> List<u8>? {
 // Appends bytes to a buffer that will never hold more than `most`. Its memory doubles as bytes
 // arrive, so a header alone can't make it large, but stops at `most`, which `extend` would pass.
 fn extend_within(edit buffer: List<u8>, bytes: [u8], most: Size) {
-  capacity = min(1 << u64(buffer.size + bytes.size).bit_width(), most)
-  buffer.reserve_exact(capacity - buffer.size)
+  require 0 < bytes.size <= most - buffer.size
+
+  // Most headers and payloads arrive whole, and a copy is quicker than reserving and appending.
+  if bytes.size == most {
+    buffer = copy bytes
+    return
+  }
+
+  buffer.reserve_exact(capacity_for(buffer.size + bytes.size, most) - buffer.size)
   buffer.extend(bytes)
+}
+
+fn capacity_for(size: Size, most: Size) -> Size {
+  require 0 < size <= most
+
+  claim size <= result <= min(2 * size, most)
+
+  min(1 << u64(size).bit_width(), most)
 }

@@ -1,5 +1,7 @@
 // Runs streams of a real size through the package, and prints how long each one takes.
 import framing { Decoder, Format, Layout, MoreBit, WrapOptions }
+import runtime
+import tasks
 
 const chunk_size = 64 * 1024
 const mebibyte = 1 << 20
@@ -61,6 +63,39 @@ fn skip_eight_gibibytes(format: Format) {
   }
 }
 
+fn memory_left() -> Int {
+  runtime.read(:memory_left) else fail Wrong { what: "the heap isn't being counted" }
+}
+
+// A build may keep spare room where a test doesn't, so this repeats tests/memory.tests at a real
+// size. One message fills a limit that's just over a power of two, and the next is a byte too long.
+fn memory_stops_at_the_limit(format: Format) {
+  limit = 33 * mebibyte
+  rounding = 8192  // A build counts small blocks a few at a time.
+  tasks.isolated(limits: tasks.Limits { memory: 1024 * mebibyte }, () => {
+    wires = [limit, limit + 1].map(size => format.wrap(List.filled(size, u8(7)), WrapOptions {
+      max_part_size: mebibyte,
+    }))
+
+    before = memory_left()
+    var decoder = Decoder(format, limit)
+    for wire in wires {
+      var most = 0
+      for chunk in wire.chunks(chunk_size) {
+        _ = decoder.feed(chunk)
+        most = max(most, before - memory_left())
+      }
+
+      kept = before - memory_left()
+      if (most - limit).abs() > rounding or kept.abs() > rounding {
+        fail Wrong { what: "a decoder took {most} bytes, and kept {kept}" }
+      }
+
+      decoder.finish()
+    }
+  })
+}
+
 fn timed<E>(name: Str, run: fn() fails E) fails E {
   start = Clock.monotonic()
   run()
@@ -72,4 +107,5 @@ fn main() {
   timed("5 million messages of 32 bytes", () => many_small_messages(format))
   timed("100 MiB in parts of 100 bytes", () => one_message_in_small_parts(format))
   timed("8 GiB skipped", () => skip_eight_gibibytes(format))
+  timed("33 MiB held, and then freed", () => memory_stops_at_the_limit(format))
 }

@@ -1,0 +1,122 @@
+// Measures the heap that a decoder takes. `buffered` and the claims only count its bytes, and can't
+// see the room that's reserved for them.
+import framing { Decoder, Format, Layout, MoreBit, WrapOptions }
+import runtime
+import sim
+import tasks
+
+type HeaderSize = Int where 3 <= it <= 70
+type ByteCount = Int where 0 <= it <= 700
+type PieceSize = Int where 1 <= it <= 300
+data Outgoing { size: ByteCount, part_size: PieceSize }
+type Conversation = List<Outgoing> where it.size <= 4
+
+// The runtime only counts what's in use for a task that has a limit.
+const counted = tasks.Limits { memory: 1 << 30 }
+
+fn memory_left() -> Int {
+  runtime.read(:memory_left) else panic("the heap isn't being counted")
+}
+
+// What the heap charges for a list with exactly this much room, which it rounds up.
+fn cost_of(room: Int) -> Int {
+  tasks.isolated(limits: counted, () => {
+    before = memory_left()
+    var list = List<u8>()
+    list.reserve_exact(room)
+    cost = before - memory_left()
+    list.clear()  // This keeps it alive until it has been measured.
+    cost
+  })
+}
+
+data Usage { heap: Int, buffered: Int }
+
+// What a new decoder has after each chunk, once the events have been dropped.
+fn usage(format: Format, limit: Size, stream: [u8], chunk_size: Int) -> List<Usage> {
+  tasks.isolated(limits: counted, () => {
+    var all = List<Usage>()
+    all.reserve(stream.size)
+    before = memory_left()
+    var decoder = Decoder(format, limit)
+    for chunk in stream.chunks(chunk_size) {
+      _ = decoder.feed(chunk)
+      all.push(Usage { heap: before - memory_left(), buffered: decoder.buffered() })
+    }
+
+    all
+  })
+}
+
+fn with_parts(header_size: Int) -> Format {
+  Format(Layout { length_size: 3, header_size, more_bit: MoreBit { byte: 0, bit: 7 } })
+}
+
+fn message_of(format: Format, size: Int, max_part_size: Int) -> List<u8> {
+  format.wrap(List.filled(size, u8(7)), WrapOptions { max_part_size })
+}
+
+test "a decoder's memory stays within the limit and one header, and follows what has arrived" (
+  header_size: HeaderSize,
+  limit: ByteCount,
+  sent: Conversation,
+  chunk_size: PieceSize,
+) {
+  format = with_parts(header_size)
+  stream = sent.flat_map(outgoing => message_of(format, outgoing.size, outgoing.part_size))
+  header_cost = cost_of(header_size)
+  for now in usage(format, limit, stream, chunk_size) {
+    expect now.buffered <= now.heap <= header_cost + cost_of(min(limit, 2 * now.buffered))
+    if now.buffered == 0 { expect now.heap == 0 }
+  }
+}
+
+test "a message that fills the limit takes just that and one header" {
+  // Doubling would pass each of these sizes by almost as much again.
+  (header_size, limit) = (each(3, 65, 4100), 8200)
+  format = with_parts(header_size)
+  stream = message_of(format, limit, each(1000, limit))
+  most = usage(format, limit, stream, 7).map(now => now.heap).max()
+  expect most == cost_of(limit) + cost_of(header_size)
+}
+
+test "a message in one part takes no more than its own size, however high the limit is" {
+  format = with_parts(3)
+  most = usage(format, 1 << 40, message_of(format, 8200, 8200), 7).map(now => now.heap).max()
+  expect most == cost_of(8200) + cost_of(3)
+}
+
+test "a header that announces a large payload reserves nothing for it" {
+  header = [u8(each(0x7f, 0xff)), 0xff, 0xff]
+  expect usage(with_parts(3), 1 << 40, header, 3) == [Usage { heap: cost_of(3), buffered: 3 }]
+}
+
+test "no memory is kept after a message, whether it was delivered or skipped" {
+  format = with_parts(3)
+  stream = message_of(format, each(0, 1, 5000, 5001, 20_000), each(1000, 20_000))
+  expect usage(format, 5000, stream, each(7, stream.size)).last() == Usage { heap: 0, buffered: 0 }
+}
+
+test "the earlier parts are freed at the header that takes a message over the limit" {
+  format = with_parts(3)
+  stream = message_of(format, 20_000, 5000)[..3 + 5000 + 3]
+  expect usage(format, 5000, stream, 3 + 5000).map(now => now.heap) == [cost_of(5000), cost_of(3)]
+}
+
+test "bytes that are skipped or ignored aren't copied, even briefly" {
+  format = Format(Layout { length_size: 3, counts: :whole_frame })
+  var decoder = Decoder(format, 5000)
+  expect decoder.feed([each(0, 0xff), 0, 0]) is [:bad_length(_) | :too_large(_)]
+  chunk = List.filled(20_000, u8(7))
+  expect sim.bytes_allocated(() => { _ = decoder.feed(chunk) }) == 0
+}
+
+// If the buffer grew by just what it needed, a peer could have it copied for every byte it sent.
+test "a payload that arrives a byte at a time doubles its buffer" {
+  format = with_parts(3)
+  stream = message_of(format, 4096, each(1, 4096))
+  var costs = usage(format, 4096, stream, 1).filter(now => now.buffered > 3).map(now => now.heap)
+  costs.sort()
+  costs.dedup()
+  expect costs.size <= 2 * 12  // There are 12 doublings, each seen with and without a header.
+}
