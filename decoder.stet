@@ -69,17 +69,24 @@ pub fn Decoder.new(format: Format, max_message_size: Size) -> Decoder {
 // Reads all of a chunk, and returns what it completed, in order.
 pub fn Decoder.feed(edit self, chunk: [u8]) -> List<Event> {
   claim terminates
-  claim every later: [u8] {
-    (old self).future(chunk + later) == outcomes(result) + @future(later)
-  }
+  claim (old self).reads(chunk, outcomes(result), self)
 
   var events = List<Event>(), at = 0
+  prove @reads(chunk[..0], outcomes(events), self) by { nothing_is_read(self) }
   while at < chunk.size {
-    invariant every later: [u8] {
-      (old self).future(chunk + later) == outcomes(events) + @future(chunk[at..] + later)
-    }
+    invariant (old self).reads(chunk[..at], outcomes(events), self)
 
+    spec before = self
     (used, event) = @feed_until_event(chunk[at..])
+    proof reads_join(
+      old self,
+      before,
+      self,
+      chunk[..at + used],
+      at,
+      outcomes(events),
+      outcome_if_any(event),
+    )
     if event is some(found) { events.push(found) }
     at += used
   }
@@ -87,38 +94,39 @@ pub fn Decoder.feed(edit self, chunk: [u8]) -> List<Event> {
   events
 }
 
-// Reads a chunk as far as the first event, and returns that with the number of bytes that it used.
-// If there's no event, it used them all. The others are still yours, to pass in again later or to
-// hand to another protocol.
+// Reads a chunk as far as the byte that completes the first event, and returns that event with the
+// number of bytes that it used. If there's no event, it used them all. The others are still yours,
+// to pass in again later or to hand to another protocol.
+//
+// A `too_large` is complete at the end of a header, and the end of the skipped message is no event.
+// To stop there, feed what's `needed` until `finish` succeeds.
 pub fn Decoder.feed_until_event(edit self, chunk: [u8]) -> (Size, Event?) {
   claim terminates
   claim if result.1 is none { result.0 == chunk.size } else { 0 < result.0 <= chunk.size }
-  claim every later: [u8] {
-    (old self).future(chunk + later)
-      == outcome_if_any(result.1) + @future(chunk[result.0..] + later)
-  }
+
+  // The bytes that it used give just this event, and one byte fewer gives none.
+  claim (old self).reads(chunk[..result.0], outcome_if_any(result.1), self)
+  claim if result.1 is not none { has_no_event((old self).future(chunk[..result.0 - 1])) }
 
   var at = 0
+  proof nothing_is_read(self)
   while at < chunk.size {
-    invariant every later: [u8] {
-      (old self).future(chunk + later) == @future(chunk[at..] + later)
+    invariant (old self).reads(chunk[..at], [], self)
+
+    if @phase is :broken {
+      proof reads_join(old self, self, self, chunk, at, [], [])
+      break
     }
 
-    if @phase is :broken { break }
     count = Int(min(@needed(), u64(chunk.size - at)))
+    prove has_no_event((old self).future(chunk[..at + count - 1])) by {
+      prove has_no_event(@future(chunk[at..at + count - 1]))
+      prove chunk[..at + count - 1] == chunk[..at] + chunk[at..at + count - 1]
+    }
+
     spec before = self
     event = @accept(chunk[at..at + count])
-
-    // Naming this split saves the prover a long search.
-    prove every later: [u8] {
-      before.future(chunk[at..] + later)
-        == outcome_if_any(event) + @future(chunk[at + count..] + later)
-    } by {
-      spec split = chunk[at..at + count] + (chunk[at + count..] + later)
-      prove before.future(split) == outcome_if_any(event) + @future(chunk[at + count..] + later)
-      prove chunk[at..] + later == split
-    }
-
+    proof reads_join(old self, before, self, chunk[..at + count], at, [], outcome_if_any(event))
     at += count
     if event is not none { return (at, event) }
   }
@@ -160,9 +168,7 @@ pub fn Decoder.finish(self) fails EndError {
 fn Decoder.accept(edit self, bytes: [u8]) -> Event? {
   require 0 < bytes.size <= @needed()
 
-  claim every later: [u8] {
-    (old self).future(bytes + later) == outcome_if_any(result) + @future(later)
-  }
+  claim (old self).reads(bytes, outcome_if_any(result), self)
 
   rest = if @phase is :in_payload(before) {
     @joiner.add(bytes, before)

@@ -14,7 +14,8 @@ pub proof fn message_is_read(format: Format, limit: Size, wire: [u8], payload: [
 }
 
 // While only some of a message has arrived, the decoder needs more, but no more than the rest of
-// it. Unless none has arrived, that isn't a clean end.
+// it. Unless none has arrived, that isn't a clean end. One that's within the limit gives no event
+// yet.
 pub proof fn unfinished_message_is_awaited(
   format: Format,
   limit: Size,
@@ -24,9 +25,51 @@ pub proof fn unfinished_message_is_awaited(
 ) {
   require format.carries(wire, payload), 0 <= arrived < wire.size
 
-  claim awaits(read_stream(format, limit, wire[..arrived]), wire.size - arrived, arrived == 0)
+  spec all = read_stream(format, limit, wire[..arrived])
+  claim awaits(all, wire.size - arrived, arrived == 0)
+  claim if payload.size <= limit { has_no_event(all) }
 
   rest_is_awaited(format, limit, :nothing, wire, payload, arrived)
+}
+
+// Reading the bytes before a cut, and then those after it, is reading all of them.
+pub proof fn reads_join(
+  start: Decoder,
+  middle: Decoder,
+  end: Decoder,
+  bytes: [u8],
+  cut: Int,
+  first: [Outcome],
+  second: [Outcome],
+) {
+  require 0 <= cut <= bytes.size
+  require start.reads(bytes[..cut], first, middle), middle.reads(bytes[cut..], second, end)
+
+  claim start.reads(bytes, first + second, end)
+
+  prove every later: Stream {
+    start.future(bytes + later.bytes) == (first + second) + end.future(later.bytes)
+  } by {
+    reads_before(start, bytes[..cut], first, middle, bytes[cut..] + later.bytes)
+    reads_before(middle, bytes[cut..], second, end, later.bytes)
+    prove bytes + later.bytes == bytes[..cut] + (bytes[cut..] + later.bytes)
+  }
+}
+
+// What `reads` says about one continuation of the stream.
+pub proof fn reads_before(
+  start: Decoder,
+  bytes: [u8],
+  events: [Outcome],
+  end: Decoder,
+  later: [u8],
+) {
+  require start.reads(bytes, events, end)
+
+  claim start.future(bytes + later) == events + end.future(later)
+
+  spec stream = Stream { bytes: later }
+  prove start.future(bytes + stream.bytes) == events + end.future(stream.bytes)
 }
 
 // Whether this is the right event for a message that was sent.

@@ -130,6 +130,18 @@ pub spec fn Decoder.future(self, stream: [u8]) -> [Outcome] {
   }
 }
 
+// Whether these bytes give these events, and leave `after` to report the rest, whatever follows.
+pub spec fn Decoder.reads(self, bytes: [u8], events: [Outcome], after: Decoder) -> Bool {
+  opaque
+
+  every later: Stream {
+    @future(bytes + later.bytes) == events + after.future(later.bytes)
+  }
+}
+
+// An `every` over `[u8]` only covers what fits in a machine, which two chunks together may not.
+spec data Stream { bytes: [u8] }
+
 pub spec fn outcome(event: Event) -> Outcome {
   match event {
     :message(message) => :message(message.header, message.payload)
@@ -139,6 +151,8 @@ pub spec fn outcome(event: Event) -> Outcome {
 }
 
 pub spec fn outcomes(events: [Event]) -> [Outcome] { events.map(event => outcome(event)) }
+
+pub spec fn has_no_event(all: [Outcome]) -> Bool { all is [:end(_, _)] }
 
 pub spec fn outcome_if_any(event: Event?) -> [Outcome] {
   if event is some(found) { [outcome(found)] } else { [] }

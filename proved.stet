@@ -1,8 +1,8 @@
 // Laws about several calls, each stated on a function that makes them. This file has no
 // "pub module" line, so the package's users can't import it.
 import ./framing {
-  Decoder, Event, Format, Outcome, WrapOptions, message_is_read, outcome, outcomes, read_stream,
-  reports,
+  Decoder, Event, Format, Outcome, WrapOptions, has_no_event, message_is_read, outcome,
+  outcome_if_any, outcomes, read_stream, reads_join, reports, unfinished_message_is_awaited,
 }
 
 // All that a caller can see of a decoder after it has read some chunks.
@@ -61,4 +61,83 @@ pub fn send_two(
   proof message_is_read(format, limit, first_wire, first, second_wire)
   proof message_is_read(format, limit, second_wire, second, [])
   receive(format, limit, first_wire + second_wire, chunk_sizes)
+}
+
+// Where a caller is left after it has read chunks until the first event.
+pub data Stop { bytes_used: Size, event: Event? }
+
+// However the stream is cut, reading stops at the very byte that completes its first event.
+pub fn receive_first(format: Format, limit: Size, stream: [u8], chunk_sizes: [Size]) -> Stop {
+  claim result.bytes_used <= stream.size
+  claim if result.event is some(event) {
+    result.bytes_used > 0
+      and has_no_event(read_stream(format, limit, stream[..result.bytes_used - 1]))
+      and read_stream(format, limit, stream[..result.bytes_used]) is [first, :end(_, _)]
+      and first == outcome(event)
+  } else {
+    has_no_event(read_stream(format, limit, stream))
+  }
+
+  var decoder = Decoder(format, limit), at = 0
+  spec start = decoder
+  for turn in 0..chunk_sizes.size + 1 {
+    invariant start.reads(stream[..at], [], decoder)
+    invariant turn <= chunk_sizes.size or at == stream.size
+
+    chunk = stream[at..].first_items(chunk_sizes.get(turn) else stream.size)
+    spec before = decoder
+    (used, event) = decoder.feed_until_event(chunk)
+    proof reads_join(start, before, decoder, stream[..at + used], at, [], outcome_if_any(event))
+    if event is not none {
+      prove stream[..at + used - 1] == stream[..at] + chunk[..used - 1]
+      prove stream[..at + used] + [] == stream[..at + used]
+      prove has_no_event(decoder.future([]))
+      return Stop { bytes_used: at + used, event }
+    }
+
+    at += used
+  }
+
+  prove stream[..at] + [] == stream
+  prove has_no_event(decoder.future([]))
+  Stop { bytes_used: at, event: none }
+}
+
+// A caller who switches protocols after a message gets that message, and loses no byte of the next
+// protocol, nor is left with one of the message's. The message is the stream's first `size` bytes.
+pub fn switch_protocols(
+  format: Format,
+  limit: Size,
+  stream: [u8],
+  size: Size,
+  payload: [u8],
+  chunk_sizes: [Size],
+) -> Stop {
+  proved require size <= stream.size and format.carries(stream[..size], payload)
+  proved require payload.size <= limit
+
+  claim result.bytes_used == size
+  claim result.event is some(:message(message)) and message.payload == payload
+
+  stop = receive_first(format, limit, stream, chunk_sizes)
+  spec wire = stream[..size]
+  proof message_is_read(format, limit, wire, payload, stream[size..])
+  prove wire + stream[size..] == stream
+  prove stop.bytes_used >= size by {
+    if stop.bytes_used < size {
+      unfinished_message_is_awaited(format, limit, wire, payload, stop.bytes_used)
+      prove wire[..stop.bytes_used] == stream[..stop.bytes_used]
+    }
+  }
+
+  prove stop.bytes_used <= size by {
+    if stop.bytes_used > size {
+      message_is_read(format, limit, wire, payload, stream[size..stop.bytes_used - 1])
+      prove wire + stream[size..stop.bytes_used - 1] == stream[..stop.bytes_used - 1]
+    }
+  }
+
+  proof message_is_read(format, limit, wire, payload, [])
+  prove wire + [] == wire
+  stop
 }

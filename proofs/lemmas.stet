@@ -72,11 +72,9 @@ proof fn rest_is_awaited(
   require format.are_parts(wire, payload, true), 0 <= arrived < wire.size
   decreases wire.size
 
-  claim awaits(
-    read_frames(format, limit, so_far, wire[..arrived]),
-    wire.size - arrived,
-    arrived == 0 and so_far is :nothing,
-  )
+  spec all = read_frames(format, limit, so_far, wire[..arrived])
+  claim awaits(all, wire.size - arrived, arrived == 0 and so_far is :nothing)
+  claim if extended(so_far, payload) is :joined(whole) and whole.size <= limit { has_no_event(all) }
 
   header = wire[..format.header_size]
   size = format.announced_size(header)
@@ -93,3 +91,5 @@ proof fn rest_is_awaited(
     )
   }
 }
+
+proof fn nothing_is_read(decoder: Decoder) { claim decoder.reads([], [], decoder) }

@@ -1,6 +1,6 @@
 import framing { Decoder, Event, Format, Layout }
-import ./events { message }
-import ./protocols { modbus, one_byte, plan9, postgres }
+import ./events { is_clean, message, too_large }
+import ./protocols { modbus, one_byte, plan9, postgres, seven_bits }
 
 test "the same messages come out wherever the stream is cut" {
   stream = concat([['Z', 0, 0, 0, 5], "I", ['S', 0, 0, 0, 4], ['Q', 0, 0, 0, 7], "end"])
@@ -59,4 +59,45 @@ test "a caller can stop after one message, and keep the bytes that follow" {
   expect decoder.feed_until_event([2, 'h']) == (2, none)
   expect decoder.feed_until_event("i, and then another protocol") == (1, some(message([2], "hi")))
   expect decoder.finish() succeeds
+}
+
+test "a caller is stopped at the last byte of each kind of event, wherever the stream is cut" {
+  (wire, expected): (List<u8>, Event) = each(
+    ([0], message([0], "")),
+    ([0x81, 'a', 0x80, 2, 'b', 'c'], message([2], "abc")),
+    ([0x81, 'a', 0], message([0], "a")),
+    ([4], too_large([4], 4)),
+    ([0x82, 'a', 'b', 0x82], too_large([0x82], 4)),
+  )
+
+  stream = concat([wire, [0, 0, 0]])  // These would be three more messages.
+  cut = each(0..wire.size)
+  var decoder = Decoder(seven_bits(), 3)
+  expect decoder.feed_until_event(stream[..cut]) == (cut, none)
+  expect decoder.feed_until_event(stream[cut..]) == (wire.size - cut, some(expected))
+}
+
+test "a caller is stopped after a bad length, and later chunks are used up" {
+  var decoder = Decoder(postgres(), 100)
+  expect decoder.feed_until_event(['Q', 0, 0, 0, 3, 'x', 'y'])
+    == (5, some(:bad_length(['Q', 0, 0, 0, 3])))
+
+  expect decoder.feed_until_event("xy") == (2, none)
+}
+
+test "the end of a skipped message is no event, but feeding what's needed stops there" {
+  rest = concat(["abcd", [1], "e", [2], "ok"])
+  var decoder = Decoder(seven_bits(), 3), at = 0
+  expect decoder.feed_until_event([0x84]) == (1, some(too_large([0x84], 4)))
+
+  var other = copy decoder
+  expect other.feed_until_event(rest) == (rest.size, some(message([2], "ok")))
+
+  while not is_clean(decoder) {
+    needed = Int(decoder.needed())
+    expect decoder.feed(rest[at..at + needed]).is_empty()
+    at += needed
+  }
+
+  expect rest[at..] == [2, 'o', 'k']
 }

@@ -3,7 +3,7 @@
 import framing {
   BitMeaning, ByteOrder, Counts, Decoder, Event, Format, Layout, MoreBit, WrapOptions,
 }
-import ./events { message, too_large }
+import ./events { is_clean, message, too_large }
 
 type UpToTwo = Int where 0 <= it <= 2
 type UpToSeven = Int where 0 <= it <= 7
@@ -105,14 +105,7 @@ fn expect_agreement(shape: Shape, limit: Int, stream: [u8], sizes: [ChunkSize]) 
     at += chunk.size
     turn += 1
 
-    is_clean = {
-      decoder.finish()
-      true
-    } catch _ {
-      false
-    }
-
-    expect Reading { events, needed: decoder.needed(), is_clean }
+    expect Reading { events, needed: decoder.needed(), is_clean: is_clean(decoder) }
       == plain_read(shape, limit, stream[..at])
     expect decoder.buffered() <= limit + shape.header_size()
   }
