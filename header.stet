@@ -165,16 +165,24 @@ fn Format.write_header(self, edit header: [u8], frame: Frame) {
 
   claim @announced_size(header) == frame.payload_size
   claim @marks_last_part(header) == (frame.is_last or @flag is :absent)
+  claim @has_other_bits(header, old header)
 
   is_set = frame.is_last == (@flag_means is :last_part)
   var number = frame.payload_size + @overhead
   match @flag {
     :absent => {}
     :in_length(place) => number = insert_bit(number, place, is_set)
-    :in_byte(at, bit) => header[at] = (header[at] & ~(u8(1) << bit)) | (u8(is_set) << bit)
+    :in_byte(at, bit) => header[at] = set_bit(header[at], bit, is_set)
   }
 
   write_number(edit header[@length_at..@length_at + @length_size], @byte_order, number)
+}
+
+fn set_bit(byte: u8, bit: BitInByte, is_set: Bool) -> u8 {
+  claim has_bit(result, bit) == is_set
+  claim (result & all_but(bit)) == (byte & all_but(bit))
+
+  (byte & ~(u8(1) << bit)) | (u8(is_set) << bit)
 }
 
 // Takes one bit out of a number, and moves the higher ones down.

@@ -13,6 +13,23 @@ pub proof fn message_is_read(format: Format, limit: Size, wire: [u8], payload: [
   rest_is_read(format, limit, :nothing, wire, payload, later)
 }
 
+// The header that comes with a wrapped message's event has the other bits that the sender gave.
+pub proof fn header_is_read(
+  format: Format,
+  limit: Size,
+  wire: [u8],
+  payload: [u8],
+  options: WrapOptions,
+  later: [u8],
+) {
+  require format.is_wrapping(wire, payload, options)
+
+  spec all = read_stream(format, limit, wire + later)
+  claim all.size > 0 and comes_with(format, all[0], options.header)
+
+  rest_has_header(format, limit, :nothing, wire, payload, options, later)
+}
+
 // While only some of a message has arrived, the decoder needs more, but no more than the rest of
 // it. Unless none has arrived, that isn't a clean end. One that's within the limit gives no event
 // yet.
@@ -79,6 +96,10 @@ pub spec fn reports(outcome: Outcome, sent: [u8], limit: Int) -> Bool {
   } else {
     outcome is :too_large(_, min_size) and limit < min_size <= sent.size
   }
+}
+
+pub spec fn comes_with(format: Format, outcome: Outcome, given: [u8]) -> Bool {
+  outcome is :message(header, _) | :too_large(header, _) and format.has_other_bits(header, given)
 }
 
 pub spec fn awaits(all: [Outcome], missing: Int, should_be_clean: Bool) -> Bool {

@@ -183,8 +183,71 @@ spec fn Format.are_parts(self, wire: [u8], payload: [u8], is_whole: Bool) -> Boo
   @are_parts(rest[size..], payload[size..], is_whole)
 }
 
+// Whether these are the very frames that `wrap` has to give, which is more than `carries` asks.
+pub spec fn Format.is_wrapping(self, wire: [u8], payload: [u8], options: WrapOptions) -> Bool {
+  @are_full_parts(wire, payload, options, true)
+}
+
+// Like `are_parts`, but each part before the last is as full as it may be, the last is what's left
+// once that fits, and all of them have the other bits of the header that was given.
+spec fn Format.are_full_parts(
+  self,
+  wire: [u8],
+  payload: [u8],
+  options: WrapOptions,
+  is_whole: Bool,
+) -> Bool {
+  decreases wire.size
+
+  if wire.size < @header_size { return wire.size == 0 and payload.size == 0 and not is_whole }
+  header = wire[..@header_size]
+  rest = wire[@header_size..]
+  is_last = is_whole and payload.size <= @part_size(options)
+  size = if is_last { payload.size } else { @part_size(options) }
+  @announced_size(header) == size
+    and @marks_last_part(header) == is_last
+    and @has_other_bits(header, options.header)
+    and size <= min(rest.size, payload.size)
+    and rest[..size] == payload[..size]
+    and if is_last {
+      size == rest.size
+    } else {
+      @are_full_parts(rest[size..], payload[size..], options, is_whole)
+    }
+}
+
+// The most payload that `wrap` may put in a frame.
+pub spec fn Format.part_size(self, options: WrapOptions) -> Int {
+  min(Int(@max_frame_payload()), options.max_part_size)
+}
+
+// Whether a header is the given bytes and then zeros, but for its length and its bit for parts.
+pub spec fn Format.has_other_bits(self, header: [u8], given: [u8]) -> Bool {
+  opaque
+
+  header.size == @header_size and every at in 0..@header_size {
+    (header[at] & @other_bits(at)) == ((given.get(at) else 0) & @other_bits(at))
+  }
+}
+
+// A mask of the bits in this byte of a header that are neither the length nor the bit for parts.
+spec fn Format.other_bits(self, at: Int) -> u8 {
+  if @length_at <= at < @length_at + @length_size { return 0 }
+  if @flag is :in_byte(byte, bit) and byte == at { all_but(bit) } else { 0xff }
+}
+
+spec fn all_but(bit: BitInByte) -> u8 { u8(0xff - (1 << bit)) }
+
 pub spec fn Format.cannot_wrap(self, payload: [u8], options: WrapOptions) -> Bool {
   options.header.size > @header_size
     or (@flag is :absent
       and (payload.size > @max_frame_payload() or payload.size > options.max_part_size))
+}
+
+// Whether this is the right error for a message that can't be wrapped with these options.
+pub spec fn Format.explains(self, error: WrapError, options: WrapOptions) -> Bool {
+  match error {
+    :header_too_long => options.header.size > @header_size
+    :payload_too_long(most) => options.header.size <= @header_size and most == @part_size(options)
+  }
 }

@@ -1,8 +1,9 @@
 // Laws about several calls, each stated on a function that makes them. This file has no
 // "pub module" line, so the package's users can't import it.
 import ./framing {
-  Decoder, Event, Format, Outcome, WrapOptions, has_no_event, message_is_read, outcome,
-  outcome_if_any, outcomes, read_stream, reads_join, reports, unfinished_message_is_awaited,
+  Decoder, Event, Format, Outcome, WrapOptions, comes_with, has_no_event, header_is_read,
+  message_is_read, outcome, outcome_if_any, outcomes, read_stream, reads_join, reports,
+  unfinished_message_is_awaited,
 }
 
 // All that a caller can see of a decoder after it has read some chunks.
@@ -56,10 +57,17 @@ pub fn send_two(
       and reports(outcome(result.events[1]), second, limit)
   }
 
+  // Both come with the header's other fields, such as a message's type.
+  claim if succeeds {
+    every event in result.events { comes_with(format, outcome(event), options.header) }
+  }
+
   first_wire = format.wrap(first, options)
   second_wire = format.wrap(second, options)
   proof message_is_read(format, limit, first_wire, first, second_wire)
   proof message_is_read(format, limit, second_wire, second, [])
+  proof header_is_read(format, limit, first_wire, first, options, second_wire)
+  proof header_is_read(format, limit, second_wire, second, options, [])
   receive(format, limit, first_wire + second_wire, chunk_sizes)
 }
 

@@ -29,7 +29,11 @@ WrapError is Shown {
 pub fn Format.wrap(self, payload: [u8], options: WrapOptions = WrapOptions {}) -> List<u8>
     fails WrapError {
   claim fails == @cannot_wrap(payload, options)
-  claim if succeeds { @carries(result, payload) }
+  claim if succeeds {
+    @carries(result, payload) and @is_wrapping(result, payload, options)
+  }
+
+  claim if fails error { @explains(error, options) }
 
   var wire = List<u8>()
   @wrap_into(edit wire, payload, options)
@@ -48,8 +52,12 @@ pub fn Format.wrap_into(
   claim if fails {
     wire == old wire
   } else {
-    (old wire).is_prefix_of(wire) and @carries(wire[old wire.size..], payload)
+    (old wire).is_prefix_of(wire)
+      and @carries(wire[old wire.size..], payload)
+      and @is_wrapping(wire[old wire.size..], payload, options)
   }
+
+  claim if fails error { @explains(error, options) }
 
   if options.header.size > @header_size { fail :header_too_long }
   room = Int(min(@max_frame_payload(), u64(options.max_part_size)))
@@ -58,29 +66,51 @@ pub fn Format.wrap_into(
   var at = 0
   while payload.size - at > room {
     // What has been appended so far is the start of this message, with more parts to come.
-    invariant @are_parts(wire[old wire.size..], payload[..at], false)
+    invariant @are_full_parts(wire[old wire.size..], payload[..at], options, false)
+    invariant at == 0 or at < payload.size
 
     spec written = wire[old wire.size..]
-    @append_frame(edit wire, options.header, payload[at..at + room], false)
-    proof parts_join(self, wire[old wire.size..], payload[..at + room], written.size, at, false)
+    @append_frame(edit wire, options, payload[at..at + room], false)
+    proof parts_join(
+      self,
+      wire[old wire.size..],
+      payload[..at + room],
+      options,
+      written.size,
+      at,
+      false,
+    )
     at += room
   }
 
   spec written = wire[old wire.size..]
-  @append_frame(edit wire, options.header, payload[at..], true)
-  proof parts_join(self, wire[old wire.size..], payload, written.size, at, true)
+  @append_frame(edit wire, options, payload[at..], true)
+  proof parts_join(self, wire[old wire.size..], payload, options, written.size, at, true)
+  proof wrapping_carries(self, wire[old wire.size..], payload, options)
 }
 
-fn Format.append_frame(self, edit wire: List<u8>, header: [u8], payload: [u8], is_last: Bool) {
-  require header.size <= @header_size, payload.size <= @max_frame_payload()
+fn Format.append_frame(
+  self,
+  edit wire: List<u8>,
+  options: WrapOptions,
+  payload: [u8],
+  is_last: Bool,
+) {
+  require options.header.size <= @header_size, payload.size <= @max_frame_payload()
   require is_last or @flag is not :absent
+  proved require if is_last {
+    payload.size <= @part_size(options)
+  } else {
+    payload.size == @part_size(options)
+  }
 
-  claim (old wire).is_prefix_of(wire) and @are_parts(wire[old wire.size..], payload, is_last)
+  claim (old wire).is_prefix_of(wire)
+    and @are_full_parts(wire[old wire.size..], payload, options, is_last)
 
   start = wire.size
   wire.reserve(@header_size + payload.size)
-  wire.extend(header)
-  wire.grow_by(@header_size - header.size, 0)
+  wire.extend(options.header)
+  wire.grow_by(@header_size - options.header.size, 0)
   @write_header(edit wire[start..], Frame { payload_size: u64(payload.size), is_last })
   wire.extend(payload)
 }

@@ -5,21 +5,43 @@ proof fn parts_join(
   format: Format,
   wire: [u8],
   payload: [u8],
+  options: WrapOptions,
   wire_cut: Int,
   payload_cut: Int,
   is_whole: Bool,
 ) {
   require 0 <= wire_cut <= wire.size, 0 <= payload_cut <= payload.size
-  require format.are_parts(wire[..wire_cut], payload[..payload_cut], false)
-  require format.are_parts(wire[wire_cut..], payload[payload_cut..], is_whole)
+  require payload_cut == 0 or payload_cut < payload.size
+  require format.are_full_parts(wire[..wire_cut], payload[..payload_cut], options, false)
+  require format.are_full_parts(wire[wire_cut..], payload[payload_cut..], options, is_whole)
   decreases wire_cut
 
-  claim format.are_parts(wire, payload, is_whole)
+  claim format.are_full_parts(wire, payload, options, is_whole)
 
   if wire_cut > 0 {
-    size = format.announced_size(wire[..format.header_size])
+    size = format.part_size(options)
     end = format.header_size + size
-    parts_join(format, wire[end..], payload[size..], wire_cut - end, payload_cut - size, is_whole)
+    parts_join(
+      format,
+      wire[end..],
+      payload[size..],
+      options,
+      wire_cut - end,
+      payload_cut - size,
+      is_whole,
+    )
+  }
+}
+
+proof fn wrapping_carries(format: Format, wire: [u8], payload: [u8], options: WrapOptions) {
+  require format.is_wrapping(wire, payload, options)
+  decreases wire.size
+
+  claim format.carries(wire, payload)
+
+  size = format.part_size(options)
+  if payload.size > size {
+    wrapping_carries(format, wire[format.header_size + size..], payload[size..], options)
   }
 }
 
@@ -57,6 +79,32 @@ proof fn rest_is_read(
       payload[size..],
       later,
     )
+  }
+}
+
+// `header_is_read`, likewise.
+proof fn rest_has_header(
+  format: Format,
+  limit: Int,
+  so_far: SoFar,
+  wire: [u8],
+  payload: [u8],
+  options: WrapOptions,
+  later: [u8],
+) {
+  require format.is_wrapping(wire, payload, options), so_far is not :dropped
+  decreases wire.size
+
+  spec all = read_frames(format, limit, so_far, wire + later)
+  claim all.size > 0 and comes_with(format, all[0], options.header)
+
+  size = format.part_size(options)
+  end = format.header_size + size
+  prove (wire + later)[..format.header_size] == wire[..format.header_size]
+  if payload.size > size {
+    prove (wire + later)[format.header_size..][..size] == payload[..size]
+    joined = extended(extended(so_far, []), payload[..size])
+    rest_has_header(format, limit, joined, wire[end..], payload[size..], options, later)
   }
 }
 

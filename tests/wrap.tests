@@ -51,3 +51,8 @@ test "each part gets the header's other fields, and its own bit" {
 test "a format that has no parts can't split a message" {
   expect one_byte().wrap("abc", WrapOptions { max_part_size: 2 }) fails :payload_too_long(2)
 }
+
+test "a header that's too long is reported before a payload that is" {
+  options = WrapOptions { header: "xy", max_part_size: 2 }
+  expect one_byte().wrap("abc", options) fails :header_too_long
+}
