@@ -11,4 +11,4 @@ pub module
 // The peer chooses every byte that's decoded, so no index or sum may be left to a run-time check.
 must not panic
 
-part header, wrap, decoder, joiner, meaning, laws, proofs/lemmas
+part header, wrap, decoder, joiner, meaning, layout_meaning, laws, proofs/lemmas, proofs/layouts

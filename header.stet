@@ -82,6 +82,10 @@ pub type Format {
     }
 
 pub fn Format.new(layout: Layout) -> Format fails LayoutError {
+  claim fails == (layout.problem() is not none)
+  claim if fails error { layout.problem() == error }
+  claim if succeeds { result.follows(layout) }
+
   length_size = LengthSize.of(layout.length_size) else fail :bad_length_size
   length_at = layout.length_at
   length_end = length_at + length_size
@@ -97,7 +101,7 @@ pub fn Format.new(layout: Layout) -> Format fails LayoutError {
 
   flag = find_flag(layout, length_size, header_size)
   if overhead >= max_length(length_size, flag) { fail :no_room_for_payload }
-  Format {
+  format = Format {
     header_size,
     length_at,
     length_size,
@@ -106,6 +110,10 @@ pub fn Format.new(layout: Layout) -> Format fails LayoutError {
     flag,
     flag_means: layout.more_bit?.means else :more_follow,
   }
+
+  prove format.is_made_from(layout)
+  proof layout_is_followed(format, layout)
+  format
 }
 
 fn find_flag(layout: Layout, length_size: LengthSize, header_size: Size) -> Flag fails LayoutError {
