@@ -49,6 +49,16 @@ pub proof fn unfinished_message_is_awaited(
   rest_is_awaited(format, limit, :nothing, wire, payload, arrived)
 }
 
+// What `follows` says about one header.
+pub proof fn header_is_read_as(format: Format, layout: Layout, header: [u8]) {
+  require format.follows(layout), header.size == format.header_size
+
+  claim format.reads_as(layout, header)
+
+  spec stream = Stream { bytes: header }
+  prove format.reads_as(layout, stream.bytes)
+}
+
 // Reading the bytes before a cut, and then those after it, is reading all of them.
 pub proof fn reads_join(
   start: Decoder,

@@ -1,9 +1,9 @@
 // Laws about several calls, each stated on a function that makes them. This file has no
 // "pub module" line, so the package's users can't import it.
 import ./framing {
-  Decoder, Event, Format, Outcome, WrapOptions, comes_with, has_no_event, header_is_read,
-  message_is_read, outcome, outcome_if_any, outcomes, read_stream, reads_join, reports,
-  unfinished_message_is_awaited,
+  Decoder, Event, Format, Layout, MoreBit, Outcome, WrapOptions, comes_with, has_no_event,
+  header_is_read, header_is_read_as, message_is_read, outcome, outcome_if_any, outcomes,
+  read_stream, reads_join, reports, unfinished_message_is_awaited,
 }
 
 // All that a caller can see of a decoder after it has read some chunks.
@@ -148,4 +148,72 @@ pub fn switch_protocols(
   proof message_is_read(format, limit, wire, payload, [])
   prove wire + [] == wire
   stop
+}
+
+// From a layout alone: a whole message that a peer framed as the layout says is reported rightly.
+pub fn receive_frame(layout: Layout, limit: Size, frame: [u8], chunk_sizes: [Size]) -> Received {
+  spec header = frame.first_items(layout.header_end())
+  spec payload = frame[header.size..]
+  proved require header.size == layout.header_end()
+  proved require layout.announced_size(header) == payload.size and layout.marks_last_part(header)
+
+  claim fails == (layout.problem() is not none)
+  claim if succeeds {
+    result.is_clean
+      and result.events.size == 1
+      and reports(outcome(result.events[0]), payload, limit)
+  }
+
+  format = Format(layout)
+  proof header_is_read_as(format, layout, header)
+  proof message_is_read(format, limit, frame, payload, [])
+  receive(format, limit, frame, chunk_sizes)
+}
+
+// And the other way: a payload that fits is sent as one frame, which the layout reads rightly.
+pub fn send_frame(layout: Layout, payload: [u8]) -> List<u8> {
+  proved require layout.problem() is none and payload.size <= layout.max_payload()
+
+  spec end = layout.header_end()
+  claim succeeds and result.size == end + payload.size and result[end..] == payload
+  claim succeeds and layout.announced_size(result[..end]) == payload.size
+  claim succeeds and layout.marks_last_part(result[..end])
+
+  format = Format(layout)
+  wire = format.wrap(payload)
+  proof header_is_read_as(format, layout, wire[..format.header_size])
+  wire
+}
+
+// The README's layouts mean what their protocols say, for every header. These would fail if
+// layout_meaning.stet and the code shared a misreading.
+pub proof fn postgres_is_described(header: [u8; 5]) {
+  spec layout = Layout { length_at: 1, length_size: 4, counts: :from_length }
+  claim layout.problem() is none and layout.header_end() == 5
+  claim layout.announced_size(header) == big_endian(header[1..]) - 4
+}
+
+pub proof fn modbus_is_described(header: [u8; 7]) {
+  spec layout = Layout { length_at: 4, length_size: 2, counts: :after_length, header_size: 7 }
+  claim layout.problem() is none and layout.header_end() == 7
+  claim layout.announced_size(header) == big_endian(header[4..6]) - 1
+}
+
+pub proof fn plan9_is_described(header: [u8; 7]) {
+  spec layout = Layout {
+    length_size: 4,
+    byte_order: :little_endian,
+    counts: :whole_frame,
+    header_size: 7,
+  }
+
+  claim layout.problem() is none and layout.header_end() == 7
+  claim layout.announced_size(header) == little_endian(header[..4]) - 7
+}
+
+pub proof fn onc_rpc_is_described(header: [u8; 4]) {
+  spec layout = Layout { length_size: 4, more_bit: MoreBit { byte: 0, bit: 7, means: :last_part } }
+  claim layout.problem() is none and layout.header_end() == 4
+  claim layout.announced_size(header) == big_endian(header) % (1 << 31)
+  claim layout.marks_last_part(header) == (header[0] >= 0x80)
 }
