@@ -152,6 +152,8 @@ pub fn Decoder.needed(self) -> u64 {
 pub fn Decoder.buffered(self) -> Int {
   claim result == @header.size + @joiner.payload.size
   claim result <= @joiner.limit + @format.header_size
+  claim if @joiner.progress is :skipping { result <= @format.header_size }
+  claim if @future([]) is [:end(_, true)] { result == 0 }
 
   @header.size + @joiner.payload.size
 }
@@ -159,6 +161,7 @@ pub fn Decoder.buffered(self) -> Int {
 // Call this when the stream ends. It fails unless that was between two messages.
 pub fn Decoder.finish(self) fails EndError {
   claim @future([]) is [:end(_, is_clean)] and is_clean == succeeds
+  claim if fails error { (error is :bad_length) == (@future([]) is [:end(0, _)]) }
 
   if @phase is :broken { fail :bad_length }
   if not @header.is_empty() or @joiner.progress is not :between_messages { fail :cut_short }

@@ -8,7 +8,9 @@
 
 pub module
 
-// The peer chooses every byte that's decoded, so no index or sum may be left to a run-time check.
+// The peer chooses every byte that's decoded, so no index or sum may be left to a run-time check,
+// and no loop to chance.
 must not panic
+must terminate
 
 part header, wrap, decoder, joiner, meaning, layout_meaning, laws, proofs/lemmas, proofs/layouts
