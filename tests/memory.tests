@@ -86,9 +86,12 @@ test "a message in one part takes no more than its own size, however high the li
   expect most == cost_of(8200) + cost_of(3)
 }
 
-test "a header that announces a large payload reserves nothing for it" {
+test "a header that announces a large payload reserves room only for what has arrived" {
   header = [u8(each(0x7f, 0xff)), 0xff, 0xff]
-  expect usage(with_parts(3), 1 << 40, header, 3) == [Usage { heap: cost_of(3), buffered: 3 }]
+  expect usage(with_parts(3), 1 << 40, concat([header, "a"]), 3) == [
+    Usage { heap: cost_of(3), buffered: 3 },
+    Usage { heap: cost_of(3) + cost_of(2), buffered: 4 },
+  ]
 }
 
 test "no memory is kept after a message, whether it was delivered or skipped" {
