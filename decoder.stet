@@ -72,8 +72,8 @@ pub fn Decoder.feed(edit self, chunk: [u8]) -> List<Event> {
   claim (old self).reads(chunk, outcomes(result), self)
 
   var events = List<Event>(), at = 0
-  prove @reads(chunk[..0], outcomes(events), self) by { nothing_is_read(self) }
   while at < chunk.size {
+    // The events so far are just those of the bytes so far.
     invariant (old self).reads(chunk[..at], outcomes(events), self)
 
     spec before = self
@@ -109,8 +109,8 @@ pub fn Decoder.feed_until_event(edit self, chunk: [u8]) -> (Size, Event?) {
   claim if result.1 is not none { has_no_event((old self).future(chunk[..result.0 - 1])) }
 
   var at = 0
-  proof nothing_is_read(self)
   while at < chunk.size {
+    // The bytes so far have given no event.
     invariant (old self).reads(chunk[..at], [], self)
 
     if @phase is :broken {
@@ -121,7 +121,6 @@ pub fn Decoder.feed_until_event(edit self, chunk: [u8]) -> (Size, Event?) {
     count = Int(min(@needed(), u64(chunk.size - at)))
     prove has_no_event((old self).future(chunk[..at + count - 1])) by {
       prove has_no_event(@future(chunk[at..at + count - 1]))
-      prove chunk[..at + count - 1] == chunk[..at] + chunk[at..at + count - 1]
     }
 
     spec before = self

@@ -111,7 +111,6 @@ pub fn Format.new(layout: Layout) -> Format fails LayoutError {
     flag_means: layout.more_bit?.means else :more_follow,
   }
 
-  prove format.is_made_from(layout)
   proof layout_is_followed(format, layout)
   format
 }

@@ -49,16 +49,6 @@ pub proof fn unfinished_message_is_awaited(
   rest_is_awaited(format, limit, :nothing, wire, payload, arrived)
 }
 
-// What `follows` says about one header.
-pub proof fn header_is_read_as(format: Format, layout: Layout, header: [u8]) {
-  require format.follows(layout), header.size == format.header_size
-
-  claim format.reads_as(layout, header)
-
-  spec stream = Stream { bytes: header }
-  prove format.reads_as(layout, stream.bytes)
-}
-
 // Reading the bytes before a cut, and then those after it, is reading all of them.
 pub proof fn reads_join(
   start: Decoder,
@@ -73,30 +63,6 @@ pub proof fn reads_join(
   require start.reads(bytes[..cut], first, middle), middle.reads(bytes[cut..], second, end)
 
   claim start.reads(bytes, first + second, end)
-
-  prove every later: Stream {
-    start.future(bytes + later.bytes) == (first + second) + end.future(later.bytes)
-  } by {
-    reads_before(start, bytes[..cut], first, middle, bytes[cut..] + later.bytes)
-    reads_before(middle, bytes[cut..], second, end, later.bytes)
-    prove bytes + later.bytes == bytes[..cut] + (bytes[cut..] + later.bytes)
-  }
-}
-
-// What `reads` says about one continuation of the stream.
-pub proof fn reads_before(
-  start: Decoder,
-  bytes: [u8],
-  events: [Outcome],
-  end: Decoder,
-  later: [u8],
-) {
-  require start.reads(bytes, events, end)
-
-  claim start.future(bytes + later) == events + end.future(later)
-
-  spec stream = Stream { bytes: later }
-  prove start.future(bytes + stream.bytes) == events + end.future(stream.bytes)
 }
 
 // Whether this is the right event for a message that was sent.

@@ -2,8 +2,8 @@
 // "pub module" line, so the package's users can't import it.
 import ./framing {
   Decoder, Event, Format, Layout, MoreBit, Outcome, WrapOptions, comes_with, has_no_event,
-  header_is_read, header_is_read_as, message_is_read, outcome, outcome_if_any, outcomes,
-  read_stream, reads_join, reports, unfinished_message_is_awaited,
+  header_is_read, message_is_read, outcome, outcome_if_any, outcomes, read_stream, reads_join,
+  reports, unfinished_message_is_awaited,
 }
 
 // All that a caller can see of a decoder after it has read some chunks.
@@ -89,6 +89,7 @@ pub fn receive_first(format: Format, limit: Size, stream: [u8], chunk_sizes: [Si
   var decoder = Decoder(format, limit), at = 0
   spec start = decoder
   for turn in 0..chunk_sizes.size + 1 {
+    // The bytes so far have given no event.
     invariant start.reads(stream[..at], [], decoder)
     invariant turn <= chunk_sizes.size or at == stream.size
 
@@ -98,7 +99,6 @@ pub fn receive_first(format: Format, limit: Size, stream: [u8], chunk_sizes: [Si
     proof reads_join(start, before, decoder, stream[..at + used], at, [], outcome_if_any(event))
     if event is not none {
       prove stream[..at + used - 1] == stream[..at] + chunk[..used - 1]
-      prove stream[..at + used] + [] == stream[..at + used]
       prove has_no_event(decoder.future([]))
       return Stop { bytes_used: at + used, event }
     }
@@ -106,7 +106,6 @@ pub fn receive_first(format: Format, limit: Size, stream: [u8], chunk_sizes: [Si
     at += used
   }
 
-  prove stream[..at] + [] == stream
   prove has_no_event(decoder.future([]))
   Stop { bytes_used: at, event: none }
 }
@@ -130,23 +129,19 @@ pub fn switch_protocols(
   stop = receive_first(format, limit, stream, chunk_sizes)
   spec wire = stream[..size]
   proof message_is_read(format, limit, wire, payload, stream[size..])
-  prove wire + stream[size..] == stream
   prove stop.bytes_used >= size by {
     if stop.bytes_used < size {
       unfinished_message_is_awaited(format, limit, wire, payload, stop.bytes_used)
-      prove wire[..stop.bytes_used] == stream[..stop.bytes_used]
     }
   }
 
   prove stop.bytes_used <= size by {
     if stop.bytes_used > size {
       message_is_read(format, limit, wire, payload, stream[size..stop.bytes_used - 1])
-      prove wire + stream[size..stop.bytes_used - 1] == stream[..stop.bytes_used - 1]
     }
   }
 
   proof message_is_read(format, limit, wire, payload, [])
-  prove wire + [] == wire
   stop
 }
 
@@ -165,7 +160,6 @@ pub fn receive_frame(layout: Layout, limit: Size, frame: [u8], chunk_sizes: [Siz
   }
 
   format = Format(layout)
-  proof header_is_read_as(format, layout, header)
   proof message_is_read(format, limit, frame, payload, [])
   receive(format, limit, frame, chunk_sizes)
 }
@@ -179,10 +173,7 @@ pub fn send_frame(layout: Layout, payload: [u8]) -> List<u8> {
   claim succeeds and layout.announced_size(result[..end]) == payload.size
   claim succeeds and layout.marks_last_part(result[..end])
 
-  format = Format(layout)
-  wire = format.wrap(payload)
-  proof header_is_read_as(format, layout, wire[..format.header_size])
-  wire
+  Format(layout).wrap(payload)
 }
 
 // The README's layouts mean what their protocols say, for every header. These would fail if

@@ -67,7 +67,6 @@ pub fn Format.wrap_into(
   while payload.size - at > room {
     // What has been appended so far is the start of this message, with more parts to come.
     invariant @are_full_parts(wire[old wire.size..], payload[..at], options, false)
-    invariant at == 0 or at < payload.size
 
     spec written = wire[old wire.size..]
     @append_frame(edit wire, options, payload[at..at + room], false)

@@ -100,11 +100,8 @@ spec fn leading_number(layout: Layout, header: [u8], count: Int) -> Int {
 proof fn bit_in_low_byte(higher: Int, low: u8, bit: BitInByte) {
   require higher >= 0
 
-  claim without_bit(256 * higher + low, bit) == 128 * higher + without_bit(low, bit) by {
-    cases bit
-  }
-
-  claim has_bit(256 * higher + low, bit) == has_bit(low, bit) by { cases bit }
+  claim without_bit(256 * higher + low, bit) == 128 * higher + without_bit(low, bit)
+  claim has_bit(256 * higher + low, bit) == has_bit(low, bit)
 }
 
 proof fn bit_above_low_byte(higher: Int, low: u8, place: BitInLength) {
@@ -114,5 +111,5 @@ proof fn bit_above_low_byte(higher: Int, low: u8, place: BitInLength) {
     cases place
   }
 
-  claim has_bit(256 * higher + low, place + 8) == has_bit(higher, place) by { cases place }
+  claim has_bit(256 * higher + low, place + 8) == has_bit(higher, place)
 }

@@ -68,7 +68,6 @@ proof fn rest_is_read(
   header = wire[..format.header_size]
   size = format.announced_size(header)
   end = format.header_size + size
-  prove (wire + later)[format.header_size..][..size] == payload[..size]
   if not format.marks_last_part(header) {
     rest_is_read(format, limit, :dropped, wire[end..], payload[size..], later)
     rest_is_read(
@@ -102,7 +101,6 @@ proof fn rest_has_header(
   end = format.header_size + size
   prove (wire + later)[..format.header_size] == wire[..format.header_size]
   if payload.size > size {
-    prove (wire + later)[format.header_size..][..size] == payload[..size]
     joined = extended(extended(so_far, []), payload[..size])
     rest_has_header(format, limit, joined, wire[end..], payload[size..], options, later)
   }
@@ -139,5 +137,3 @@ proof fn rest_is_awaited(
     )
   }
 }
-
-proof fn nothing_is_read(decoder: Decoder) { claim decoder.reads([], [], decoder) }
