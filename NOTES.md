@@ -16,9 +16,10 @@
 
 ## Other rules
 - Empty messages and empty parts are allowed, and a message may have any number of parts.
-- After a length that's too small to count its own header, the decoder reports it once, ignores all later bytes and needs 0. Messages before it are still delivered.
+- After a length that's too small to count its own header, the decoder reports it once, ignores all later bytes and needs 0. Messages before it are still delivered. The earlier parts of an unfinished one aren't, and stay buffered until the decoder is dropped.
 - A stream that ends between two parts, or in a message that's being skipped, is cut short.
 - `finish` changes nothing, so a decoder can still be fed after it.
 - Wrapping fills every part but the last, and only an empty message gets an empty frame.
+- If both the header bytes and the payload are too long to wrap, the error is `:header_too_long`.
 - A layout whose length can't count its header and one byte of payload is refused.
-- A decoder reserves memory as payload arrives, and not when a header announces it. It keeps none between messages.
+- A decoder reserves memory as payload arrives, and not when a header announces it. That stops at the limit plus one header, and it keeps none between messages.

@@ -57,27 +57,39 @@ It doesn't read headers whose size varies, such as varints, or parts of differen
 | `format.wrap(payload, WrapOptions { header: "Q", max_part_size: 4096 })` | Also sets the header's other bytes, and limits each frame's payload. |
 | `format.wrap_into(edit wire, payload)` | Appends those bytes to a list. |
 | `decoder.feed(chunk)` | Returns the events that the chunk completes. A message has its `payload` and its last part's `header`. |
-| `decoder.feed_until_event(chunk)` | Stops at the first event, and returns `(bytes_used, event?)`. Use it to take one message at a time, or to switch protocols. |
+| `decoder.feed_until_event(chunk)` | Stops at the byte that completes the first event, and returns `(bytes_used, event?)`. Use it to take one message at a time, or to switch protocols. |
 | `decoder.needed()` | Says how many more bytes complete the current header or frame. The peer chooses that number, so read at most a buffer's worth at a time. |
 | `decoder.buffered()` | Says how many bytes the decoder holds. |
 | `decoder.finish()` | Fails with `:cut_short` or `:bad_length` unless the stream is between two messages. |
 
-The size limit is on a message's joined payload. A message is reported as `:too_large` as soon as a header takes it over the limit, so you can hang up if you'd rather not wait while it's skipped.
+The size limit is on a message's joined payload. A message is reported as `:too_large` as soon as a header takes it over the limit, so you can hang up if you'd rather not wait while it's skipped. The end of a skipped message is no event, so `feed_until_event` reads on past it. To switch protocols there, feed what's `needed()` until `finish()` succeeds.
 
 ## What's proved
-These hold for every `Format` and limit.
+These hold for every layout and limit.
+
+**Layouts**
+- A layout is refused just when its length isn't 1 to 8 bytes wide, its length or its bit is outside the header, its header would be over 2^56 bytes, or its length can't count a byte of payload. The error names the first problem.
+- Any other layout gives a `Format` that reads and writes the length and the bit as the table above says. For the four protocols above, the payload's size is also proved equal to that protocol's own formula, for every header.
+
+**Receiving**
 - The events, what's needed and whether the end is clean depend only on the stream, and not on how it's cut into chunks.
 - A message that was wrapped, or split into parts in any other way, gives exactly one event: its payload if it's within the limit, and `:too_large` if it isn't. What follows it is read as if the stream began there.
-- Wrapping fails only if the given header bytes don't fit, or if the payload needs parts and the format has none.
-- A decoder never holds more bytes than its limit plus one header.
-- Partway through a message, it needs at least one byte and no more than the rest of that message, and the end isn't clean. Between messages it is.
-- No call panics or loops forever, whatever the bytes are. Running out of memory isn't covered. A negative limit, or a `max_part_size` below 1, is outside its type, and is caught in your own code.
+- `feed_until_event` stops at the very byte that completes the event, however the stream is cut. After a message that's within the limit, it has used all of that message's bytes, and none that follow.
+- A decoder never holds more bytes than its limit plus one header. It holds at most a header while it skips, and nothing between messages. That counts bytes, and not the memory that's reserved for them.
+- Partway through a message, it needs at least one byte and no more than the rest of that message, and the end isn't clean. Between messages it is. `finish` fails with `:bad_length` just when the stream had one.
 
-meaning.stet defines what a stream means, and laws.stet and proved.stet state these laws.
+**Sending**
+- Each part but the last has as much payload as the length and `max_part_size` allow, and the last has the rest. So only an empty message gets an empty frame.
+- Every part's header has the bytes that you gave and then zeros, apart from the length and the bit. Those reach the receiver with the message, or with its `:too_large`.
+- Wrapping fails just when the given header bytes don't fit, or the payload needs parts and the format has none. The error says which, and nothing is appended.
+
+**No call panics or loops forever,** whatever the bytes are. Running out of memory isn't covered, and nor is how long a call takes. A negative limit, or a `max_part_size` below 1, is outside its type, and is caught in your own code.
+
+The proofs stop at two definitions, which are for a person to check: layout_meaning.stet says what a layout means, and meaning.stet what a stream and a wrapping do. laws.stet and proved.stet state the laws that span several calls.
 
 ## What's only tested
-- That a `Layout` becomes the `Format` that it describes, and that impossible ones are refused. The tests have frames of the protocols above, written by hand, and compare generated layouts and streams with a plain reader.
-- That wrapping keeps the header's other bytes and obeys `max_part_size`, and which of its errors a call fails with.
-- Real sizes. test/large.stet reads 5 million small messages (about 30 ns each, when built), joins 100 MiB from a million parts, and skips 8 GiB.
+- That those definitions are what real peers do. The tests have frames of the protocols above, written by hand and not captured, and compare generated layouts and streams with a plain reader.
+- The memory that a decoder reserves. tests/memory.tests measures the heap between calls. It stays within the limit plus one header, as the allocator rounds them, grows only as bytes arrive, and is all freed after each message. The size that a growing buffer asks for is proved to be at most twice its bytes, and within the bound that it's given.
+- Real sizes. test/large.stet reads 5 million small messages (about 30 ns each, when built), joins 100 MiB from a million parts, skips 8 GiB, and measures the heap at a limit of 33 MiB.
 
-The bound on a decoder is on its bytes. That the memory reserved for them also stops at the limit was only measured by hand.
+Nothing bounds the peak during a call. A buffer that grows may keep its old block until its bytes have moved, and the events that `feed` returns are yours, however many a chunk has.
