@@ -89,7 +89,7 @@ The proofs stop at two definitions, which are for a person to check: layout_mean
 
 ## What's only tested
 - That those definitions are what real peers do. The tests have frames of the protocols above, written by hand and not captured, and compare generated layouts and streams with a plain reader.
-- The memory that a decoder reserves. tests/memory.tests measures the heap between calls. It stays within the limit plus one header, as the allocator rounds them, grows only as bytes arrive, and is all freed after each message. The size that a growing buffer asks for is proved to be at most twice its bytes, and within the bound that it's given.
+- The memory that a decoder reserves. tests/memory.tests measures the heap between calls. It stays within the limit plus one header, as the allocator rounds them, grows only as bytes arrive, and is all freed after each message. The function that chooses a buffer's next size is proved to stay within twice its bytes and the bound that it's given, but what's done with that size is only tested.
 - Real sizes. test/large.stet reads 5 million small messages (about 30 ns each, when built), joins 100 MiB from a million parts, skips 8 GiB, and measures the heap at a limit of 33 MiB.
 
 Nothing bounds the peak during a call. A buffer that grows may keep its old block until its bytes have moved, and the events that `feed` returns are yours, however many a chunk has.
