@@ -145,6 +145,63 @@ pub fn switch_protocols(
   stop
 }
 
+pub type BufferSize = Int where it >= 1
+
+// The README's way to stop at the end of a skipped message, with reads of at most `buffer_size`.
+// Whatever the peer sends, it stops as soon as the stream isn't cut short, or when the bytes run
+// out. Returns how many it used.
+pub fn feed_to_message_end(edit decoder: Decoder, bytes: [u8], buffer_size: BufferSize) -> Size {
+  claim terminates
+  claim result <= bytes.size
+  claim every sooner in 0..result { is_cut_short((old decoder).future(bytes[..sooner])) }
+  claim result == bytes.size or not is_cut_short((old decoder).future(bytes[..result]))
+
+  var at = 0
+  spec var so_far: [Outcome] = []
+  while at < bytes.size {
+    invariant (old decoder).reads(bytes[..at], so_far, decoder)
+    invariant every sooner in 0..at { is_cut_short((old decoder).future(bytes[..sooner])) }
+    decreases bytes.size - at
+
+    is_clean = {
+      decoder.finish()
+      true
+    } catch _ {
+      false
+    }
+
+    if is_clean { break }
+    count = Int(min(decoder.needed(), u64(min(buffer_size, bytes.size - at))))
+    prove every sooner in at..at + count {
+      is_cut_short((old decoder).future(bytes[..sooner]))
+    } by {
+      prove bytes[..sooner] == bytes[..at] + bytes[at..sooner]
+      prove is_cut_short(decoder.future(bytes[at..sooner]))
+    }
+
+    spec before = decoder
+    events = decoder.feed(bytes[at..at + count])
+    proof reads_join(
+      old decoder,
+      before,
+      decoder,
+      bytes[..at + count],
+      at,
+      so_far,
+      outcomes(events),
+    )
+    spec so_far = so_far + outcomes(events)
+    at += count
+  }
+
+  at
+}
+
+// Whether a stream with these outcomes stops partway through a message, with no bad length.
+spec fn is_cut_short(all: [Outcome]) -> Bool {
+  all.last() is some(:end(needed, false)) and needed > 0
+}
+
 // From a layout alone: a whole message that a peer framed as the layout says is reported rightly.
 pub fn receive_frame(layout: Layout, limit: Size, frame: [u8], chunk_sizes: [Size]) -> Received {
   spec header = frame.first_items(layout.header_end())
