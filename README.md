@@ -58,11 +58,11 @@ It doesn't read headers whose size varies, such as varints, or parts of differen
 | `format.wrap_into(edit wire, payload)` | Appends those bytes to a list. |
 | `decoder.feed(chunk)` | Returns the events that the chunk completes. A message has its `payload` and its last part's `header`. |
 | `decoder.feed_until_event(chunk)` | Stops at the byte that completes the first event, and returns `(bytes_used, event?)`. Use it to take one message at a time, or to switch protocols. |
-| `decoder.needed()` | Says how many more bytes complete the current header or frame. The peer chooses that number, so read at most a buffer's worth at a time. |
+| `decoder.needed()` | Says how many more bytes complete the current header or frame. The peer chooses that number, so read at most a buffer's worth at a time. It's 0 after a `:bad_length`, so stop reading then. |
 | `decoder.buffered()` | Says how many bytes the decoder holds. |
 | `decoder.finish()` | Fails with `:cut_short` or `:bad_length` unless the stream is between two messages. |
 
-The size limit is on a message's joined payload. A message is reported as `:too_large` as soon as a header takes it over the limit, so you can hang up if you'd rather not wait while it's skipped. The end of a skipped message is no event, so `feed_until_event` reads on past it. To switch protocols there, feed what's `needed()` until `finish()` succeeds.
+The size limit is on a message's joined payload. A message is reported as `:too_large` as soon as a header takes it over the limit, so you can hang up if you'd rather not wait while it's skipped. The end of a skipped message is no event, so `feed_until_event` reads on past it. To switch protocols there, feed at most what's `needed()`, for as long as `finish()` fails with `:cut_short`. It then succeeds, or fails with `:bad_length` if a later part had one. `feed_to_message_end` in proved.stet is that loop.
 
 ## What's proved
 These hold for every layout and limit.
@@ -75,6 +75,7 @@ These hold for every layout and limit.
 - The events, what's needed and whether the end is clean depend only on the stream, and not on how it's cut into chunks.
 - A message that was wrapped, or split into parts in any other way, gives exactly one event: its payload if it's within the limit, and `:too_large` if it isn't. What follows it is read as if the stream began there.
 - `feed_until_event` stops at the very byte that completes the event, however the stream is cut. After a message that's within the limit, it has used all of that message's bytes, and none that follow.
+- The loop above for the rest of a skipped message always ends, and reads no byte past that message or a bad length in it.
 - A decoder never holds more bytes than its limit plus one header. It holds at most a header while it skips, and nothing between messages. That counts bytes, and not the memory that's reserved for them.
 - Partway through a message, it needs at least one byte and no more than the rest of that message, and the end isn't clean. Between messages it is. `finish` fails with `:bad_length` just when the stream had one.
 

@@ -99,7 +99,7 @@ pub fn Decoder.feed(edit self, chunk: [u8]) -> List<Event> {
 // to pass in again later or to hand to another protocol.
 //
 // A `too_large` is complete at the end of a header, and the end of the skipped message is no event.
-// To stop there, feed what's `needed` until `finish` succeeds.
+// To stop there, feed at most what's `needed`, for as long as `finish` fails with `cut_short`.
 pub fn Decoder.feed_until_event(edit self, chunk: [u8]) -> (Size, Event?) {
   claim terminates
   claim if result.1 is none { result.0 == chunk.size } else { 0 < result.0 <= chunk.size }

@@ -163,14 +163,14 @@ pub fn feed_to_message_end(edit decoder: Decoder, bytes: [u8], buffer_size: Buff
     invariant every sooner in 0..at { is_cut_short((old decoder).future(bytes[..sooner])) }
     decreases bytes.size - at
 
-    is_clean = {
+    is_partway = {
       decoder.finish()
-      true
-    } catch _ {
       false
+    } catch error {
+      error is :cut_short
     }
 
-    if is_clean { break }
+    if not is_partway { break }
     count = Int(min(decoder.needed(), u64(min(buffer_size, bytes.size - at))))
     prove every sooner in at..at + count {
       is_cut_short((old decoder).future(bytes[..sooner]))

@@ -1,6 +1,6 @@
 import framing { Decoder, Event, Format, Layout }
 import ./events { is_clean, message, too_large }
-import ./protocols { modbus, one_byte, plan9, postgres, seven_bits, tds }
+import ./protocols { modbus, one_byte, plan9, postgres, seven_bits }
 
 test "the same messages come out wherever the stream is cut" {
   stream = concat([['Z', 0, 0, 0, 5], "I", ['S', 0, 0, 0, 4], ['Q', 0, 0, 0, 7], "end"])
@@ -100,21 +100,4 @@ test "the end of a skipped message is no event, but feeding what's needed stops 
   }
 
   expect rest[at..] == [2, 'o', 'k']
-}
-
-test "a caller who feeds what's needed is stopped by a bad length in a skipped message" {
-  var decoder = Decoder(tds(), 1), at = 0
-  expect decoder.feed([1, 0, 0, 10, 0, 0, 0, 0]) is [:too_large(_)]
-
-  // The second part's length is 7, which can't count its header.
-  rest = concat(["ab", [1, 1, 0, 7, 0, 0, 0, 0], "later"])
-  while not is_clean(decoder) {
-    needed = Int(decoder.needed())
-    expect needed > 0  // Otherwise this loop would never end.
-    _ = decoder.feed(rest[at..at + needed])
-    at += needed
-  }
-
-  expect rest[at..] == "later"
-  expect decoder.finish() fails :bad_length
 }

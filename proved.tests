@@ -1,0 +1,22 @@
+import ./tests/protocols { tds }
+
+test "a caller who feeds what's needed is stopped at the end of a skipped message" {
+  var decoder = Decoder(tds(), 1)
+  expect decoder.feed([1, 0, 0, 10, 0, 0, 0, 0]) is [:too_large(_)]
+
+  rest = concat(["ab", [1, 1, 0, 9, 0, 0, 0, 0], "c", "later"])
+  used = feed_to_message_end(edit decoder, rest, buffer_size: each(1, 3, 100))
+  expect rest[used..] == "later"
+  expect decoder.finish() succeeds
+}
+
+test "a caller who feeds what's needed is stopped by a bad length in a skipped message" {
+  var decoder = Decoder(tds(), 1)
+  expect decoder.feed([1, 0, 0, 10, 0, 0, 0, 0]) is [:too_large(_)]
+
+  // The second part's length is 7, which can't count its header.
+  rest = concat(["ab", [1, 1, 0, 7, 0, 0, 0, 0], "later"])
+  used = feed_to_message_end(edit decoder, rest, buffer_size: each(1, 3, 100))
+  expect rest[used..] == "later"
+  expect decoder.finish() fails :bad_length
+}
