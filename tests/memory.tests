@@ -123,3 +123,10 @@ test "a payload that arrives a byte at a time doubles its buffer" {
   costs.dedup()
   expect costs.size <= 2 * 12  // There are 12 doublings, each seen with and without a header.
 }
+
+test "the earlier parts are freed at a bad length, since they can never be delivered" {
+  format =
+    Format(Layout { length_size: 3, counts: :whole_frame, more_bit: MoreBit { byte: 0, bit: 7 } })
+  stream = concat([message_of(format, 5000, 4000)[..3 + 4000], [0, 0, 2]])
+  expect usage(format, 5000, stream, each(7, stream.size)).last() == Usage { heap: 0, buffered: 0 }
+}
