@@ -50,7 +50,7 @@ pub type Decoder {
       and rest.payload_size > 0
       and @joiner.progress is not :between_messages
       and not @joiner.would_overflow(rest.payload_size)
-    :broken => true
+    :broken => @header.is_empty() and @joiner.payload.is_empty()
   }
   claim every method {
     @format == old @format and @joiner.limit == old @joiner.limit
@@ -152,7 +152,9 @@ pub fn Decoder.buffered(self) -> Int {
   claim result == @header.size + @joiner.payload.size
   claim result <= @joiner.limit + @format.header_size
   claim if @joiner.progress is :skipping { result <= @format.header_size }
-  claim if @future([]) is [:end(_, true)] { result == 0 }
+
+  // It holds nothing unless it's partway through a message that more bytes could complete.
+  claim if @future([]) is [:end(_, true) | :end(0, _)] { result == 0 }
 
   @header.size + @joiner.payload.size
 }
