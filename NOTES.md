@@ -16,7 +16,7 @@
 
 ## Other rules
 - Empty messages and empty parts are allowed, and a message may have any number of parts.
-- After a length that's too small to count its own header, the decoder reports it once, ignores all later bytes and needs 0. Messages before it are still delivered. The earlier parts of an unfinished one aren't, and stay buffered until the decoder is dropped.
+- After a length that's too small to count its own header, the decoder reports it once, ignores all later bytes and needs 0. Messages before it are still delivered. The earlier parts of an unfinished one aren't, and are freed at once.
 - A stream that ends between two parts, or in a message that's being skipped, is cut short.
 - `finish` changes nothing, so a decoder can still be fed after it.
 - Wrapping fills every part but the last, and only an empty message gets an empty frame.

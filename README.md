@@ -76,7 +76,7 @@ These hold for every layout and limit.
 - A message that was wrapped, or split into parts in any other way, gives exactly one event: its payload if it's within the limit, and `:too_large` if it isn't. What follows it is read as if the stream began there.
 - `feed_until_event` stops at the very byte that completes the event, however the stream is cut. After a message that's within the limit, it has used all of that message's bytes, and none that follow.
 - The loop above for the rest of a skipped message always ends, and reads no byte past that message or a bad length in it.
-- A decoder never holds more bytes than its limit plus one header. It holds at most a header while it skips, and nothing between messages. That counts bytes, and not the memory that's reserved for them.
+- A decoder never holds more bytes than its limit plus one header. It holds at most a header while it skips, and nothing between messages or after a bad length. That counts bytes, and not the memory that's reserved for them.
 - Partway through a message, it needs at least one byte and no more than the rest of that message, and the end isn't clean. Between messages it is. `finish` fails with `:bad_length` just when the stream had one.
 
 **Sending**

@@ -182,6 +182,7 @@ fn Decoder.accept(edit self, bytes: [u8]) -> Event? {
     if @header.size < @format.header_size { return none }
     frame = @format.read_header(@header) else {
       @phase = :broken
+      _ = @joiner.end_message()  // Any earlier parts can never be delivered.
       return :bad_length(@header.take())
     }
 

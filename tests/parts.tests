@@ -63,6 +63,6 @@ test "a bad length between parts ends the stream, and the earlier parts are neve
   bad = [u8(1), 1, 0, 7, 0, 0, 0, 0]
   expect decoder.feed(concat([[1, 0, 0, 10, 0, 0, 0, 0], "ab", bad])) == [:bad_length(bad)]
   expect decoder.feed(tds().wrap("c")).is_empty()
-  expect decoder.buffered() == 2
+  expect decoder.buffered() == 0
   expect decoder.finish() fails :bad_length
 }
