@@ -160,6 +160,8 @@ pub fn feed_to_message_end(edit decoder: Decoder, bytes: [u8], buffer_size: Buff
   spec var so_far: [Outcome] = []
   while at < bytes.size {
     invariant (old decoder).reads(bytes[..at], so_far, decoder)
+
+    // There was no place to stop before this one.
     invariant every sooner in 0..at { is_cut_short((old decoder).future(bytes[..sooner])) }
     decreases bytes.size - at
 
@@ -179,17 +181,7 @@ pub fn feed_to_message_end(edit decoder: Decoder, bytes: [u8], buffer_size: Buff
       prove is_cut_short(decoder.future(bytes[at..sooner]))
     }
 
-    spec before = decoder
     events = decoder.feed(bytes[at..at + count])
-    proof reads_join(
-      old decoder,
-      before,
-      decoder,
-      bytes[..at + count],
-      at,
-      so_far,
-      outcomes(events),
-    )
     spec so_far = so_far + outcomes(events)
     at += count
   }
