@@ -4,6 +4,7 @@
 - **Does "counts itself" mean the length field, or the whole header?** Real protocols do both, so `Counts` offers both.
 - **Is the size limit for a part, or for the joined message?** It's for the joined payload, without headers, since that's what is buffered. A message of exactly the limit is delivered.
 - **Which header does a message in several parts come with?** Its last part's. Keeping the first one as well would take a second header's worth of buffer.
+- **Does the bound on buffered bytes cover the peak during a call?** It's taken to mean what a decoder holds between calls. A growing buffer may briefly keep its old block, and returned events are the caller's. Avoiding the first would mean reserving memory on a header's word alone.
 
 ## Rules that must always hold
 1. I get the same messages, in the same order, however the stream is cut into chunks.

@@ -37,7 +37,7 @@ A frame is a header of a fixed size and then a payload. `Format(layout)` fails i
 | `byte_order` | `:big_endian` or `:little_endian` | `:big_endian` |
 | `counts` | What it counts: the `:payload`, everything `:after_length`, everything `:from_length` on (so itself too), or the `:whole_frame` | `:payload` |
 | `header_size` | The header's size in bytes | It ends with the length |
-| `more_bit` | The `byte` of the header and the `bit` in it (0 is the lowest) that marks continued parts, and whether a 1 `means` `:more_follow` or `:last_part` | There are no parts |
+| `more_bit` | The `byte` of the header and the `bit` in it (0 is the lowest) that marks continued parts, and whether a 1 `means` `:more_follow` (the default) or `:last_part` | There are no parts |
 
 If that bit is inside the length field, the length is the field's other bits, closed up.
 
@@ -48,13 +48,13 @@ If that bit is inside the length field, the length is the field's other bits, cl
 | 9P | `Layout { length_size: 4, byte_order: :little_endian, counts: :whole_frame, header_size: 7 }` |
 | ONC RPC | `Layout { length_size: 4, more_bit: MoreBit { byte: 0, bit: 7, means: :last_part } }` |
 
-It doesn't read headers whose size varies, such as varints, or parts of different messages that are interleaved.
+It doesn't read headers whose size varies, such as varints. Nor does it compare the headers of a message's parts, so if a peer interleaves the parts of different messages, they're joined with no warning.
 
 ## Calls
 | Call | What it does |
 |-|-|
 | `format.wrap(payload)` | Returns the bytes to send. A payload that doesn't fit in one frame is split into parts, or refused if there's no `more_bit`. |
-| `format.wrap(payload, WrapOptions { header: "Q", max_part_size: 4096 })` | Also sets the header's other bytes, and limits each frame's payload. |
+| `format.wrap(payload, WrapOptions { header: "Q", max_part_size: 4096 })` | Also sets the header's other bytes, and limits each frame's payload. `header` starts at the header's first byte, and the length is written over it, so pad it to reach a field that follows the length. |
 | `format.wrap_into(edit wire, payload)` | Appends those bytes to a list. |
 | `decoder.feed(chunk)` | Returns the events that the chunk completes. A message has its `payload` and its last part's `header`. |
 | `decoder.feed_until_event(chunk)` | Stops at the byte that completes the first event, and returns `(bytes_used, event?)`. Use it to take one message at a time, or to switch protocols. |
@@ -84,13 +84,13 @@ These hold for every layout and limit.
 - Every part's header has the bytes that you gave and then zeros, apart from the length and the bit. Those reach the receiver with the message, or with its `:too_large`.
 - Wrapping fails just when the given header bytes don't fit, or the payload needs parts and the format has none. The error says which, and nothing is appended.
 
-**No call panics or loops forever,** whatever the bytes are. Running out of memory isn't covered, and nor is how long a call takes. A negative limit, or a `max_part_size` below 1, is outside its type, and is caught in your own code.
+**No call panics or loops forever,** whatever the bytes are. Running out of memory isn't covered, and nor is time. A peer can keep a message open forever with empty parts, so give your reads a deadline. A negative limit or number in a layout, or a `max_part_size` below 1, is outside its type, and can panic in your own code, so check one that comes from a setting.
 
 The proofs stop at two definitions, which are for a person to check: layout_meaning.stet says what a layout means, and meaning.stet what a stream and a wrapping do. laws.stet and proved.stet state the laws that span several calls.
 
 ## What's only tested
 - That those definitions are what real peers do. The tests have frames of the protocols above, written by hand and not captured, and compare generated layouts and streams with a plain reader.
-- The memory that a decoder reserves. tests/memory.tests measures the heap between calls. It stays within the limit plus one header, as the allocator rounds them, grows only as bytes arrive, and is all freed after each message. The function that chooses a buffer's next size is proved to stay within twice its bytes and the bound that it's given, but what's done with that size is only tested.
+- The memory that a decoder reserves. tests/memory.tests measures the heap between calls, in native code. (JavaScript builds may reserve more.) The heap stays within the limit plus one header, as the allocator rounds them, grows only as bytes arrive, and is all freed after each message. The function that chooses a buffer's next size is proved to stay within twice its bytes and the bound that it's given, but what's done with that size is only tested.
 - Real sizes. test/large.stet reads 5 million small messages (about 30 ns each, when built), joins 100 MiB from a million parts, skips 8 GiB, and measures the heap at a limit of 33 MiB.
 
-Nothing bounds the peak during a call. A buffer that grows may keep its old block until its bytes have moved, and the events that `feed` returns are yours, however many a chunk has.
+Nothing bounds the peak during a call. A buffer that grows may keep its old block until its bytes have moved, and the limit doesn't count the events that `feed` returns. Those take about 75 bytes each, even for an empty message, so keep chunks small, or take one at a time with `feed_until_event`.
