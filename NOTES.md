@@ -5,22 +5,29 @@
 - **Is the size limit for a part, or for the joined message?** It's for the joined payload, without headers, since that's what is buffered. A message of exactly the limit is delivered.
 - **Which header does a message in several parts come with?** Its last part's. Keeping the first one as well would take a second header's worth of buffer.
 - **Does the bound on buffered bytes cover the peak during a call?** It's taken to mean what a decoder holds between calls. A growing buffer may briefly keep its old block, and returned events are the caller's. Avoiding the first would mean reserving memory on a header's word alone.
+- **Which size of header has to be within 2^56 bytes, if its length varies in width?** The widest that the layout allows, since a peer may send that one.
 
 ## Rules that must always hold
 1. I get the same messages, in the same order, however the stream is cut into chunks.
 2. What I wrap comes out at the other end byte for byte, even if it travelled in several parts.
 3. A message over my limit is reported once, none of it is delivered, and the next one is read correctly.
-4. A decoder never holds more than my limit plus one header.
+4. A decoder never holds more than my limit plus one header, the widest that the layout allows.
 5. If I read as many bytes as the decoder says it needs, I never wait for a byte beyond the current message.
 6. A stream is only called clean if it ended between two messages.
 7. Nothing that a peer sends can crash or hang my program.
+8. Every length that I send is as narrow as it can be, also where it counts itself.
+9. I get the same payloads whatever allowed widths a peer chooses for its lengths.
 
 ## Other rules
 - Empty messages and empty parts are allowed, and a message may have any number of parts.
-- After a length that's too small to count its own header, the decoder reports it once, ignores all later bytes and needs 0. Messages before it are still delivered. The earlier parts of an unfinished one aren't, and are freed at once.
-- A stream that ends between two parts, or in a message that's being skipped, is cut short.
+- A length is malformed if it would be wider than the widest, if its number is over 2^64 - 1, or if it's short or long and begins with 128. It's reported at the first byte that shows that, with the header's bytes up to and including that one. One that's too small to count its header is reported at the header's end.
+- Until a header is complete, the decoder needs the fewest bytes that could complete it.
+- After a length that's malformed or too small to count its own header, the decoder reports it once, ignores all later bytes and needs 0. Messages before it are still delivered. The earlier parts of an unfinished one aren't, and are freed at once.
+- A stream that ends inside a length, between two parts, or in a message that's being skipped, is cut short.
 - `finish` changes nothing, so a decoder can still be fed after it.
 - Wrapping fills every part but the last, and only an empty message gets an empty frame.
-- If both the header bytes and the payload are too long to wrap, the error is `:header_too_long`.
-- A layout whose length can't count its header and one byte of payload is refused.
+- The header bytes that are given for wrapping are filled out with zeros and read as a header. Its length is replaced, whatever its width and number, and the bytes before and after it are kept.
+- Wrapping fails if that length is malformed, or else if the given bytes run past that header's end. Both come ahead of a payload that's too long.
+- A layout whose length, at its widest, can't count its header and one byte of payload is refused.
+- A length that varies has a widest of 1 to 10 bytes in base 128, or 1 to 9 if it's short or long, and can't hold the bit for continued parts.
 - A decoder reserves memory as payload arrives, and not when a header announces it. That stops at the limit plus one header, and it keeps none between messages.
