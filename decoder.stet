@@ -15,8 +15,9 @@ pub data TooLarge {
 pub type Event =
   | message(Message)
   | too_large(TooLarge)  // The decoder skips this message, and carries on with the next.
-  // This header's length is less than the header bytes that it has to count. Nothing says where the
-  // next frame starts, so the decoder ignores the rest of the stream. Close the connection.
+  // This header's length is less than the header bytes that it has to count, or it's malformed, and
+  // the header stops at the byte that shows it. Nothing says where the next frame starts, so the
+  // decoder ignores the rest of the stream. Close the connection.
   | bad_length(List<u8>)
 
 // Why a stream didn't end cleanly.
@@ -26,7 +27,7 @@ EndError is Shown {
   fn text(self) -> Text {
     match self {
       :cut_short => "the stream ended in the middle of a message"
-      :bad_length => "the stream had a length too small to count its own header"
+      :bad_length => "the stream had a length that's malformed or too small to count its own header"
     }
   }
 }
@@ -43,10 +44,10 @@ pub type Decoder {
   header: List<u8> = [],  // As much of the current frame's header as has arrived.
   joiner: Joiner,
 }
-  claim @header.size <= @format.header_size
+  claim @header.size <= @format.widest_header_size
   claim match @phase {
-    :in_header => @header.size < @format.header_size
-    :in_payload(rest) => @header.size == @format.header_size
+    :in_header => @header.size < @format.measure_header(@header)
+    :in_payload(rest) => @header.size == @format.measure_header(@header)
       and rest.payload_size > 0
       and @joiner.progress is not :between_messages
       and not @joiner.would_overflow(rest.payload_size)
@@ -118,7 +119,7 @@ pub fn Decoder.feed_until_event(edit self, chunk: [u8]) -> (Size, Event?) {
       break
     }
 
-    count = Int(min(@needed(), u64(chunk.size - at)))
+    count = Int(min(@step_size(), u64(chunk.size - at)))
     prove has_no_event((old self).future(chunk[..at + count - 1])) by {
       prove has_no_event(@future(chunk[at..at + count - 1]))
     }
@@ -133,25 +134,26 @@ pub fn Decoder.feed_until_event(edit self, chunk: [u8]) -> (Size, Event?) {
   (chunk.size, none)
 }
 
-// How many more bytes complete the header or the frame that's being read. It's safe to wait for
-// that many, since they all belong to one message. It's 0 only after a `bad_length`.
+// The fewest bytes that could complete the header or the frame that's being read. It's safe to wait
+// for that many, since they all belong to one message. It's 0 only after a `bad_length`.
 //
 // The peer chooses this number, so don't allocate a buffer of its size.
 pub fn Decoder.needed(self) -> u64 {
   claim @future([]) is [:end(needed, _)] and needed == result
 
   match @phase {
-    :in_header => u64(@format.header_size - @header.size)
+    :in_header => u64(@format.measure_header(@header) - @header.size)
     :in_payload(rest) => rest.payload_size
     :broken => 0
   }
 }
 
-// How many bytes of the stream it's holding. That's never more than the limit plus one header.
+// How many bytes of the stream it's holding. That's never more than the limit plus one header,
+// the widest that the layout allows.
 pub fn Decoder.buffered(self) -> Int {
   claim result == @header.size + @joiner.payload.size
-  claim result <= @joiner.limit + @format.header_size
-  claim if @joiner.progress is :skipping { result <= @format.header_size }
+  claim result <= @joiner.limit + @format.widest_header_size
+  claim if @joiner.progress is :skipping { result <= @format.widest_header_size }
 
   // It holds nothing unless it's partway through a message that more bytes could complete.
   claim if @future([]) is [:end(_, true) | :end(0, _)] { result == 0 }
@@ -168,9 +170,20 @@ pub fn Decoder.finish(self) fails EndError {
   if not @header.is_empty() or @joiner.progress is not :between_messages { fail :cut_short }
 }
 
-// Takes in some or all of the bytes that are needed.
+// The most bytes to take in at once. That's what's needed, except that it stops where a length that
+// varies could end, since the length could also turn out to be malformed there.
+fn Decoder.step_size(self) -> u64 {
+  if @format.length_form is not :fixed and @phase is :in_header {
+    length_end = @format.length_at + @format.measure_length(@header).width
+    if @header.size < length_end { return u64(length_end - @header.size) }
+  }
+
+  @needed()
+}
+
+// Takes in some or all of the bytes of one step.
 fn Decoder.accept(edit self, bytes: [u8]) -> Event? {
-  require 0 < bytes.size <= @needed()
+  require 0 < bytes.size <= @step_size()
 
   claim (old self).reads(bytes, outcome_if_any(result), self)
 
@@ -178,8 +191,8 @@ fn Decoder.accept(edit self, bytes: [u8]) -> Event? {
     @joiner.add(bytes, before)
     Frame { ..before, payload_size: before.payload_size - u64(bytes.size) }
   } else {
-    extend_within(edit @header, bytes, @format.header_size)
-    if @header.size < @format.header_size { return none }
+    extend_within(edit @header, bytes, @format.widest_header_size)
+    if @header.size < @format.measure_header(@header) { return none }
     frame = @format.read_header(@header) else {
       @phase = :broken
       _ = @joiner.end_message()  // Any earlier parts can never be delivered.

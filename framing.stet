@@ -13,4 +13,13 @@ pub module
 must not panic
 must terminate
 
-part header, wrap, decoder, joiner, meaning, layout_meaning, laws, proofs/lemmas, proofs/layouts
+part header
+part varying
+part wrap
+part decoder
+part joiner
+part meaning
+part layout_meaning
+part laws
+part proofs/lemmas
+part proofs/layouts

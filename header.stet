@@ -3,6 +3,13 @@ part of framing
 
 pub type ByteOrder = big_endian | little_endian
 
+// How a length is written. The byte order only matters to a fixed one.
+pub type LengthForm =
+  | fixed
+  // Each byte gives seven bits, the least significant first, and its top bit says that another
+  // follows, as in MQTT and protobuf. Its widest is 1 to 10 bytes.
+  | base_128
+
 // Which bytes of a frame its length counts. Each of these includes the payload.
 pub type Counts =
   | payload
@@ -15,7 +22,7 @@ pub type BitMeaning = more_follow | last_part
 
 // The bit of a header that says whether more parts of the message follow.
 //
-// It may be inside the length field, and is then no part of the length. If it's the field's top
+// It may be inside a fixed length field, and is then no part of the length. If it's the field's top
 // bit, the length is the bits below it. Anywhere else, the bits above it move down one place.
 pub data MoreBit {
   byte: Size,  // Its byte's position in the header.
@@ -24,9 +31,13 @@ pub data MoreBit {
 }
 
 // Describes a header. Positions and sizes are in bytes, and the first byte is at 0.
+//
+// If the length's width varies, state the positions and the header's size as if it took one byte.
+// What follows it moves along as it widens.
 pub data Layout {
   length_at: Size = 0,
-  length_size: Size,  // From 1 to 8.
+  length_form: LengthForm = :fixed,
+  length_size: Size,  // A fixed length's width, from 1 to 8, or the widest that another may be.
   byte_order: ByteOrder = :big_endian,
   counts: Counts = :payload,
   header_size: Size? = none,  // If it's left out, the header ends with the length field.
@@ -38,6 +49,8 @@ pub type LayoutError =
   | length_outside_header
   | bit_outside_header
   | no_room_for_payload
+  | bad_widest     // The `length_size` is out of range for a length whose width varies.
+  | bit_in_length  // Only a fixed length can hold the bit for continued parts.
 
 LayoutError is Shown {
   fn text(self) -> Text {
@@ -46,6 +59,8 @@ LayoutError is Shown {
       :length_outside_header => "the length field doesn't fit in the header"
       :bit_outside_header => "the bit for continued parts isn't in the header"
       :no_room_for_payload => "the length field is too narrow to count the header and a payload"
+      :bad_widest => "a length's widest has to be 1 to 10 bytes in base 128"
+      :bit_in_length => "the bit for continued parts can't be in a length whose width varies"
     }
   }
 }
@@ -63,21 +78,32 @@ type Flag =
 // What a header says about its frame.
 data Frame { payload_size: u64, is_last: Bool }
 
-// A layout that has been checked.
+// A layout that has been checked. Its sizes and positions are those of a header whose length is at
+// its narrowest, unless their names say otherwise.
 pub type Format {
   pub readonly header_size: Size,
+  pub readonly widest_header_size: Size,
   length_at: Size,
+  length_form: LengthForm,
   length_size: LengthSize,
+  widest: Width,
   byte_order: ByteOrder,
-  overhead: u64,  // How many of the header's bytes the length counts.
+  overhead: Size,  // How many of the header's bytes the length counts.
+  counts_itself: Bool,
   flag: Flag,
   flag_means: BitMeaning,
 }
   where length_at + length_size <= header_size,
-    overhead < max_length(length_size, flag),
+    widest_header_size == header_size + widest - length_size,
+    match length_form {
+      :fixed => widest == length_size
+      :base_128 => length_size == 1
+    },
+    overhead + (if counts_itself { widest - length_size } else { 0 })
+      < max_length(length_form, widest, flag),
     match flag {
       :absent => true
-      :in_length(place) => place < 8 * length_size
+      :in_length(place) => length_form is :fixed and place < 8 * length_size
       :in_byte(at, _) => at < length_at or length_at + length_size <= at < header_size
     }
 
@@ -86,27 +112,37 @@ pub fn Format.new(layout: Layout) -> Format fails LayoutError {
   claim if fails error { layout.problem() == error }
   claim if succeeds { result.follows(layout) }
 
-  length_size = LengthSize.of(layout.length_size) else fail :bad_length_size
+  length_form = layout.length_form
+  widest = find_widest(layout)
+  length_size = if length_form is :fixed { widest } else { 1 }
   length_at = layout.length_at
   length_end = length_at + length_size
   header_size = (layout.header_size else Size.of(length_end)) else fail :length_outside_header
   if length_end > header_size { fail :length_outside_header }
+  growth = widest - length_size
+  widest_header_size = Size.of(header_size + growth) else fail :length_outside_header
 
-  overhead = u64(match layout.counts {
+  counts_itself = layout.counts is :from_length | :whole_frame
+  overhead = match layout.counts {
     :payload => 0
     :after_length => header_size - length_end
     :from_length => header_size - length_at
     :whole_frame => header_size
-  })
+  }
 
   flag = find_flag(layout, length_size, header_size)
-  if overhead >= max_length(length_size, flag) { fail :no_room_for_payload }
+  widest_overhead = overhead + (if counts_itself { growth } else { 0 })
+  if widest_overhead >= max_length(length_form, widest, flag) { fail :no_room_for_payload }
   format = Format {
     header_size,
+    widest_header_size,
     length_at,
+    length_form,
     length_size,
+    widest,
     byte_order: layout.byte_order,
     overhead,
+    counts_itself,
     flag,
     flag_means: layout.more_bit?.means else :more_follow,
   }
@@ -115,11 +151,19 @@ pub fn Format.new(layout: Layout) -> Format fails LayoutError {
   format
 }
 
+fn find_widest(layout: Layout) -> Width fails LayoutError {
+  match layout.length_form {
+    :fixed => LengthSize.of(layout.length_size) else fail :bad_length_size
+    :base_128 => Width.of(layout.length_size) else fail :bad_widest
+  }
+}
+
 fn find_flag(layout: Layout, length_size: LengthSize, header_size: Size) -> Flag fails LayoutError {
   more = layout.more_bit else return :absent
   if more.byte >= header_size or more.bit >= 8 { fail :bit_outside_header }
   offset = more.byte - layout.length_at
   if offset < 0 or offset >= length_size { return :in_byte(more.byte, more.bit) }
+  if layout.length_form is not :fixed { fail :bit_in_length }
 
   lower_bytes = match layout.byte_order {
     :big_endian => length_size - 1 - offset
@@ -134,17 +178,51 @@ pub fn Format.max_frame_payload(self) -> u64 {
   spec length_bits = 8 * @length_size - (if @flag is :in_length(_) { 1 } else { 0 })
   claim result + @overhead == (1 << length_bits) - 1
 
-  max_length(@length_size, @flag) - @overhead
+  max_length(@length_form, @widest, @flag) - @overhead_at(@widest)
 }
 
-fn max_length(length_size: LengthSize, flag: Flag) -> u64 {
-  all_ones = u64.max_value() >> (64 - 8 * length_size)
-  if flag is :in_length(_) { all_ones >> 1 } else { all_ones }
+// The largest number that a length of this width can say.
+fn max_length(form: LengthForm, width: Width, flag: Flag) -> u64 {
+  bits = match form {
+    :fixed => 8 * width - (if flag is :in_length(_) { 1 } else { 0 })
+    :base_128 => 7 * width
+  }
+
+  u64.max_value() >> (64 - min(bits, 64))
 }
 
-// Returns none if the header's length is less than the header bytes that it has to count.
+// How many of the header's bytes a length of this width counts.
+fn Format.overhead_at(self, width: Width) -> u64 {
+  require @length_size <= width
+
+  u64(@overhead + (if @counts_itself { width - @length_size } else { 0 }))
+}
+
+// Where one of the header's other bytes is, once the length has this width.
+fn Format.moved(self, at: Size, width: Width) -> Int {
+  if at < @length_at { at } else { at + width - @length_size }
+}
+
+// Measures the length of the header that starts with these bytes, filled out with zeros.
+fn Format.measure_length(self, bytes: [u8]) -> Span {
+  match @length_form {
+    :fixed => Span { width: @length_size, is_malformed: false }
+    :base_128 => measure_base_128(bytes, @length_at, @widest)
+  }
+}
+
+// The size of the shortest header that starts with these bytes. If they have a malformed length,
+// the header ends at the byte that shows it.
+fn Format.measure_header(self, bytes: [u8]) -> Size {
+  if @length_form is :fixed { return @header_size }
+  length = @measure_length(bytes)
+  length.width + (if length.is_malformed { @length_at } else { @header_size - @length_size })
+}
+
+// Returns none if the header's length is malformed, or less than the header bytes that it has to
+// count.
 fn Format.read_header(self, header: [u8]) -> Frame? {
-  require header.size == @header_size
+  require header.size == @measure_header(header)
 
   claim if result is some(frame) {
     frame.payload_size == @announced_size(header) and frame.is_last == @marks_last_part(header)
@@ -152,16 +230,24 @@ fn Format.read_header(self, header: [u8]) -> Frame? {
     @announced_size(header) < 0
   }
 
-  number = read_number(header[@length_at..@length_at + @length_size], @byte_order)
+  Span { width, is_malformed } = @measure_length(header)
+  if is_malformed { return none }
+  field = header[@length_at..@length_at + width]
+  number = match @length_form {
+    :fixed => read_number(field, @byte_order)
+    :base_128 => read_base_128(field)
+  }
+
   (length, is_set) = match @flag {
     :absent => (number, false)
     :in_length(place) => remove_bit(number, place)
-    :in_byte(at, bit) => (number, ((header[at] >> bit) & 1) == 1)
+    :in_byte(at, bit) => (number, ((header[@moved(at, width)] >> bit) & 1) == 1)
   }
 
-  if length < @overhead { return none }
+  overhead = @overhead_at(width)
+  if length < overhead { return none }
   Frame {
-    payload_size: length - @overhead,
+    payload_size: length - overhead,
     is_last: @flag is :absent or is_set == (@flag_means is :last_part),
   }
 }
@@ -175,7 +261,7 @@ fn Format.write_header(self, edit header: [u8], frame: Frame) {
   claim @has_other_bits(header, old header)
 
   is_set = frame.is_last == (@flag_means is :last_part)
-  var number = frame.payload_size + @overhead
+  var number = frame.payload_size + u64(@overhead)
   match @flag {
     :absent => {}
     :in_length(place) => number = insert_bit(number, place, is_set)

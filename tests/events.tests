@@ -11,3 +11,5 @@ pub fn is_clean(decoder: Decoder) -> Bool {
   decoder.finish() catch _ { return false }
   true
 }
+
+pub fn filler(size: Size) -> List<u8> { List.filled_by(size, at => u8(at % 251)) }

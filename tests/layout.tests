@@ -38,3 +38,37 @@ test "a bit in the length field leaves one less for the length" {
 test "a length at the furthest position is refused without overflow" {
   expect Format(Layout { length_at: 1 << 56, length_size: 8 }) fails :length_outside_header
 }
+
+test "a length in base 128 has a widest of 1 to 10 bytes" {
+  layout = Layout { length_form: :base_128, length_size: 1 }
+  expect Format(Layout { ..layout, length_size: each(0, 11) }) fails :bad_widest
+  rooms =
+    [1, 4, 9, 10].map(length_size => Format(Layout { ..layout, length_size }).max_frame_payload())
+  expect rooms == [127, 268_435_455, (1 << 63) - 1, u64.max_value()]
+}
+
+test "a header is described as if a length that varies took one byte" {
+  layout = Layout { length_at: 2, length_form: :base_128, length_size: 4 }
+  expect Format(layout).header_size == 3 and Format(layout).widest_header_size == 6
+  expect Format(Layout { ..layout, header_size: 2 }) fails :length_outside_header
+  expect Format(Layout {
+    ..layout,
+    more_bit: MoreBit { byte: 3, bit: 0 },
+  }) fails :bit_outside_header
+
+  expect Format(Layout { ..layout, more_bit: MoreBit { byte: 2, bit: 0 } }) fails :bit_in_length
+}
+
+test "a length that varies has to leave room for a payload at its widest" {
+  layout = Layout { length_form: :base_128, length_size: 1, counts: :whole_frame, header_size: 127 }
+  expect Format(layout) fails :no_room_for_payload
+  expect Format(Layout { ..layout, length_size: 2 }).max_frame_payload() == 16_383 - 128
+  expect Format(Layout { ..layout, length_size: 2, header_size: 16_381 }).max_frame_payload() == 1
+  expect Format(Layout { ..layout, length_size: 2, header_size: 16_382 }) fails :no_room_for_payload
+}
+
+test "a header that would be over 2^56 bytes at its widest is refused" {
+  layout = Layout { length_form: :base_128, length_size: 1, header_size: 1 << 56 }
+  expect Format(layout) succeeds
+  expect Format(Layout { ..layout, length_size: 2 }) fails :length_outside_header
+}

@@ -39,3 +39,25 @@ pub fn tds() -> Format {
     more_bit: MoreBit { byte: 1, bit: 0, means: :last_part },
   })
 }
+
+// Messages that are each written after their length, as by `writeDelimitedTo`.
+pub fn protobuf() -> Format { Format(Layout { length_form: :base_128, length_size: 10 }) }
+
+pub fn mqtt() -> Format {
+  Format(Layout { length_at: 1, length_form: :base_128, length_size: 4 })
+}
+
+// One or two bytes in base 128, which count themselves.
+pub fn self_counting() -> Format {
+  Format(Layout { length_form: :base_128, length_size: 2, counts: :whole_frame })
+}
+
+// One or two bytes in base 128, and then a byte whose lowest bit says that more parts follow.
+pub fn trailing_flags() -> Format {
+  Format(Layout {
+    length_form: :base_128,
+    length_size: 2,
+    header_size: 2,
+    more_bit: MoreBit { byte: 1, bit: 0 },
+  })
+}

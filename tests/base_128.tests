@@ -1,0 +1,89 @@
+import framing { Decoder, Event, Format, Layout }
+import ./events { filler, message, too_large }
+import ./protocols { mqtt, protobuf, self_counting, trailing_flags }
+
+const protobuf_headers: List<(Size, List<u8>)> = [
+  (0, [0]),
+  (127, [0x7f]),
+  (128, [0x80, 1]),
+  (300, [0xac, 2]),
+  (16_384, [0x80, 0x80, 1]),
+]
+
+test "protobuf frames are read a byte at a time" {
+  var decoder = Decoder(protobuf(), 16_384), events = List<Event>()
+  for (size, header) in protobuf_headers {
+    for byte in header + filler(size) { events.append(decoder.feed([byte])) }
+  }
+
+  expect events == protobuf_headers.map(((size, header)) => message(header, filler(size)))
+  expect decoder.finish() succeeds
+}
+
+test "an MQTT decoder needs the fewest bytes that could complete the header" {
+  var decoder = Decoder(mqtt(), 100)
+  expect decoder.needed() == 2
+  for byte in [u8(0x30), 0xc8] {
+    expect decoder.feed([byte]).is_empty()
+    expect decoder.needed() == 1
+    expect decoder.finish() fails :cut_short
+  }
+
+  expect decoder.feed([1]) == [too_large([0x30, 0xc8, 1], 200)]
+  expect decoder.needed() == 200
+  expect decoder.feed(concat([filler(200), [0xc0, 0]])) == [message([0xc0, 0], "")]
+  expect decoder.finish() succeeds
+}
+
+test "a length that's wider than it needs to be is accepted, up to the widest" {
+  header: List<u8> = each([0x30, 2], [0x30, 0x82, 0], [0x30, 0x82, 0x80, 0x80, 0])
+  expect Decoder(mqtt(), 100).feed(concat([header, "ab"])) == [message(header, "ab")]
+}
+
+test "a length that would be wider than the widest is bad at the byte that shows it" {
+  var decoder = Decoder(mqtt(), 100)
+  expect decoder.feed_until_event([0x30, 0xff, 0xff, 0xff, 0xff, 0x7f])
+    == (5, some(:bad_length([0x30, 0xff, 0xff, 0xff, 0xff])))
+
+  expect decoder.needed() == 0 and decoder.buffered() == 0
+  expect decoder.finish() fails :bad_length
+}
+
+test "a number can be 2^64 - 1, and no more" {
+  largest = concat([[0xff; 9], [1]])
+  expect Decoder(protobuf(), 100).feed(largest) == [too_large(largest, u64.max_value())]
+
+  bad = concat([[0xff; 9], [each(2, 0x7f, 0x80, 0x81)]])
+  expect Decoder(protobuf(), 100).feed(bad) == [:bad_length(bad)]
+}
+
+test "a length that counts itself counts the width that it has" {
+  expect Decoder(self_counting(), 100).feed([0x82, 0]) == [message([0x82, 0], "")]
+  expect Decoder(self_counting(), 100).feed([0x81, 0]) == [:bad_length([0x81, 0])]
+}
+
+test "the bit for parts moves along as the length widens" {
+  var decoder = Decoder(trailing_flags(), 130)
+  expect decoder.needed() == 2
+  expect decoder.feed([0x80]).is_empty() and decoder.needed() == 2
+
+  payload = filler(130)
+  wire = concat([[0x80, 1, 0x41], payload[..128], [2, 0x40], payload[128..]])
+  expect decoder.feed(wire[1..]) == [message([2, 0x40], payload)]
+  expect Decoder(trailing_flags(), 129).feed(wire) == [too_large([2, 0x40], 130)]
+}
+
+test "a malformed length doesn't wait for the bytes after it, and drops the earlier parts" {
+  stream = [u8(1), 1, 'a', 0x80, 0x80, 0, 0]
+  cut = each(0..5)
+  var decoder = Decoder(trailing_flags(), 9)
+  expect decoder.feed_until_event(stream[..cut]) == (cut, none)
+  expect decoder.feed_until_event(stream[cut..]) == (5 - cut, some(:bad_length([0x80, 0x80])))
+  expect decoder.buffered() == 0
+}
+
+test "a length that's too small is only bad at the header's end" {
+  layout = Layout { length_form: :base_128, length_size: 2, counts: :from_length, header_size: 2 }
+  expect Decoder(Format(layout), 9).feed_until_event([0x82, 0, 7, 7])
+    == (3, some(:bad_length([0x82, 0, 7])))
+}
