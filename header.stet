@@ -198,6 +198,16 @@ fn Format.overhead_at(self, width: Width) -> u64 {
   u64(@overhead + (if @counts_itself { width - @length_size } else { 0 }))
 }
 
+// The narrowest width at which the length can count this much payload.
+fn Format.narrowest_width(self, payload_size: u64) -> Width {
+  for width in @length_size..@widest {
+    most = max_length(@length_form, width, @flag)
+    if @overhead_at(width) <= most and payload_size <= most - @overhead_at(width) { return width }
+  }
+
+  @widest
+}
+
 // Where one of the header's other bytes is, once the length has this width.
 fn Format.moved(self, at: Size, width: Width) -> Int {
   if at < @length_at { at } else { at + width - @length_size }
@@ -253,22 +263,30 @@ fn Format.read_header(self, header: [u8]) -> Frame? {
 }
 
 // Sets the length and the bit for continued parts in a header, and leaves the rest of it alone.
-fn Format.write_header(self, edit header: [u8], frame: Frame) {
-  require header.size == @header_size, frame.payload_size <= @max_frame_payload()
+fn Format.write_header(self, edit header: [u8], width: Width, frame: Frame) {
+  require header.size == @header_size + width - @length_size
+  require frame.payload_size <= @max_frame_payload(), width == @narrowest_width(frame.payload_size)
 
   claim @announced_size(header) == frame.payload_size
   claim @marks_last_part(header) == (frame.is_last or @flag is :absent)
   claim @has_other_bits(header, old header)
 
   is_set = frame.is_last == (@flag_means is :last_part)
-  var number = frame.payload_size + u64(@overhead)
+  var number = frame.payload_size + @overhead_at(width)
   match @flag {
     :absent => {}
     :in_length(place) => number = insert_bit(number, place, is_set)
-    :in_byte(at, bit) => header[at] = set_bit(header[at], bit, is_set)
+    :in_byte(at, bit) => {
+      edit byte = header[@moved(at, width)]
+      byte = set_bit(byte, bit, is_set)
+    }
   }
 
-  write_number(edit header[@length_at..@length_at + @length_size], @byte_order, number)
+  edit field = header[@length_at..@length_at + width]
+  match @length_form {
+    :fixed => write_number(edit field, @byte_order, number)
+    :base_128 => write_base_128(edit field, number)
+  }
 }
 
 fn set_bit(byte: u8, bit: BitInByte, is_set: Bool) -> u8 {

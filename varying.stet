@@ -23,3 +23,11 @@ fn read_base_128(field: [u8]) -> u64 {
   for byte in reverse field { number = (number <<% 7) | u64(byte & 0x7f) }
   number
 }
+
+fn write_base_128(edit field: [u8], number: u64) {
+  var rest = number
+  for at in 0..field.size {
+    field[at] = u8(rest % 128) + (if at < field.size - 1 { 0x80 } else { 0 })
+    rest /= 128
+  }
+}

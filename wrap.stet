@@ -5,7 +5,9 @@ pub type PartSize = Int where it >= 1
 
 pub data WrapOptions {
   // The header's first bytes, for other fields such as a message's type. The rest are zeros, and
-  // the length and the bit for continued parts are written over both. Every part gets them.
+  // the length and the bit for continued parts are written over both. Every part gets them. A
+  // length that varies is replaced whatever its width, so you can pass the header of a message you
+  // relay.
   header: [u8] = [],
   // The most payload to put in one frame. If it's left out, that's all that the length can count.
   max_part_size: PartSize = Int.max_value(),
@@ -15,12 +17,14 @@ pub type WrapError =
   // The format has no bit for continued parts. This holds the most that would fit in one frame.
   | payload_too_long(Int)
   | header_too_long
+  | malformed_length  // In the bytes that were given for the header.
 
 WrapError is Shown {
   fn text(self) -> Text {
     match self {
       :payload_too_long(most) => "the message is longer than the {most} bytes that fit in a frame"
       :header_too_long => "the bytes that were given for the header don't fit in it"
+      :malformed_length => "the bytes that were given for the header have a malformed length"
     }
   }
 }
@@ -59,7 +63,8 @@ pub fn Format.wrap_into(
 
   claim if fails error { @explains(error, options) }
 
-  if options.header.size > @header_size { fail :header_too_long }
+  if @measure_length(options.header).is_malformed { fail :malformed_length }
+  if options.header.size > @measure_header(options.header) { fail :header_too_long }
   room = Int(min(@max_frame_payload(), u64(options.max_part_size)))
   if payload.size > room and @flag is :absent { fail :payload_too_long(room) }
 
@@ -95,7 +100,9 @@ fn Format.append_frame(
   payload: [u8],
   is_last: Bool,
 ) {
-  require options.header.size <= @header_size, payload.size <= @max_frame_payload()
+  require not @measure_length(options.header).is_malformed
+  require options.header.size <= @measure_header(options.header)
+  require payload.size <= @max_frame_payload()
   require is_last or @flag is not :absent
   proved require if is_last {
     payload.size <= @part_size(options)
@@ -107,9 +114,25 @@ fn Format.append_frame(
     and @are_full_parts(wire[old wire.size..], payload, options, is_last)
 
   start = wire.size
-  wire.reserve(@header_size + payload.size)
-  wire.extend(options.header)
-  wire.grow_by(@header_size - options.header.size, 0)
-  @write_header(edit wire[start..], Frame { payload_size: u64(payload.size), is_last })
+  width = @narrowest_width(u64(payload.size))
+  wire.reserve(@header_size + width - @length_size + payload.size)
+  @append_given_header(edit wire, options.header, width)
+  @write_header(edit wire[start..], width, Frame { payload_size: u64(payload.size), is_last })
   wire.extend(payload)
+}
+
+// Appends the given header bytes, filled out with zeros, with room for a length of this width in
+// place of their own.
+fn Format.append_given_header(self, edit wire: List<u8>, given: [u8], width: Width) {
+  start = wire.size
+  given_width = @measure_length(given).width
+  if given_width == width {
+    wire.extend(given)
+  } else {
+    wire.extend(given.first_items(@length_at))
+    wire.grow_to(start + @length_at + width, 0)
+    wire.extend(given[min(@length_at + given_width, given.size)..])
+  }
+
+  wire.grow_to(start + @header_size + width - @length_size, 0)
 }

@@ -1,4 +1,4 @@
-import framing { Decoder, Event, Format, Layout }
+import framing { Decoder, Event, Format, Layout, WrapOptions }
 import ./events { filler, message, too_large }
 import ./protocols { mqtt, protobuf, self_counting, trailing_flags }
 
@@ -86,4 +86,44 @@ test "a length that's too small is only bad at the header's end" {
   layout = Layout { length_form: :base_128, length_size: 2, counts: :from_length, header_size: 2 }
   expect Decoder(Format(layout), 9).feed_until_event([0x82, 0, 7, 7])
     == (3, some(:bad_length([0x82, 0, 7])))
+}
+
+test "a protobuf length is as narrow as it can be" {
+  for (size, header) in protobuf_headers {
+    expect protobuf().wrap(filler(size)) == header + filler(size)
+  }
+}
+
+test "a length that counts itself widens when its own byte takes it over" {
+  (size, header): (Size, List<u8>) = each((126, [0x7f]), (127, [0x81, 1]), (16_381, [0xff, 0x7f]))
+  expect self_counting().wrap(filler(size)) == header + filler(size)
+  expect self_counting().wrap(filler(16_382)) fails :payload_too_long(16_381)
+}
+
+test "a length is wide enough for its header, even with no payload" {
+  layout = Layout { length_form: :base_128, length_size: 3, counts: :whole_frame, header_size: 128 }
+  expect Format(layout).wrap("") == concat([[0x81, 1], [0; 127]])
+}
+
+test "each part gets its own width, and the given bytes after the length" {
+  payload = filler(130)
+  header: List<u8> = each([0, 0x40], [0xff, 0x7f, 0x41])
+  expect trailing_flags().wrap(payload, WrapOptions { header, max_part_size: 128 })
+    == concat([[0x80, 1, 0x41], payload[..128], [2, 0x40], payload[128..]])
+}
+
+test "given bytes that stop before or inside the length are filled out with zeros" {
+  expect mqtt().wrap(filler(128)) == concat([[0, 0x80, 1], filler(128)])
+
+  header: List<u8> = each([0x30], [0x30, 0x80], [0x30, 0xff, 0xff, 0xff])
+  expect mqtt().wrap("ab", WrapOptions { header }) == [0x30, 2, 'a', 'b']
+}
+
+test "given bytes that aren't a header are refused ahead of a long payload, with nothing appended" {
+  var wire: List<u8> = [7]
+  malformed = WrapOptions { header: [0x80, 0x80, 0], max_part_size: 1 }
+  expect self_counting().wrap_into(edit wire, "ab", malformed) fails :malformed_length
+  too_long = WrapOptions { header: [0, 0], max_part_size: 1 }
+  expect self_counting().wrap_into(edit wire, "ab", too_long) fails :header_too_long
+  expect wire == [7]
 }
