@@ -9,6 +9,9 @@ pub type LengthForm =
   // Each byte gives seven bits, the least significant first, and its top bit says that another
   // follows, as in MQTT and protobuf. Its widest is 1 to 10 bytes.
   | base_128
+  // A first byte below 128 is the length. Otherwise its low seven bits count the bytes that follow,
+  // which hold it big-endian, as in ASN.1 BER and LDAP. Its widest is 1 to 9 bytes, with the first.
+  | short_or_long
 
 // Which bytes of a frame its length counts. Each of these includes the payload.
 pub type Counts =
@@ -59,7 +62,8 @@ LayoutError is Shown {
       :length_outside_header => "the length field doesn't fit in the header"
       :bit_outside_header => "the bit for continued parts isn't in the header"
       :no_room_for_payload => "the length field is too narrow to count the header and a payload"
-      :bad_widest => "a length's widest has to be 1 to 10 bytes in base 128"
+      :bad_widest =>
+        "a length's widest has to be 1 to 10 bytes in base 128, or 1 to 9 if it's short or long"
       :bit_in_length => "the bit for continued parts can't be in a length whose width varies"
     }
   }
@@ -98,6 +102,7 @@ pub type Format {
     match length_form {
       :fixed => widest == length_size
       :base_128 => length_size == 1
+      :short_or_long => length_size == 1 and widest <= 9
     },
     overhead + (if counts_itself { widest - length_size } else { 0 })
       < max_length(length_form, widest, flag),
@@ -155,6 +160,11 @@ fn find_widest(layout: Layout) -> Width fails LayoutError {
   match layout.length_form {
     :fixed => LengthSize.of(layout.length_size) else fail :bad_length_size
     :base_128 => Width.of(layout.length_size) else fail :bad_widest
+    :short_or_long => if 1 <= layout.length_size <= 9 {
+      layout.length_size
+    } else {
+      fail :bad_widest
+    }
   }
 }
 
@@ -186,6 +196,7 @@ fn max_length(form: LengthForm, width: Width, flag: Flag) -> u64 {
   bits = match form {
     :fixed => 8 * width - (if flag is :in_length(_) { 1 } else { 0 })
     :base_128 => 7 * width
+    :short_or_long => if width == 1 { 7 } else { 8 * (width - 1) }
   }
 
   u64.max_value() >> (64 - min(bits, 64))
@@ -218,6 +229,7 @@ fn Format.measure_length(self, bytes: [u8]) -> Span {
   match @length_form {
     :fixed => Span { width: @length_size, is_malformed: false }
     :base_128 => measure_base_128(bytes, @length_at, @widest)
+    :short_or_long => measure_short_or_long(bytes, @length_at, @widest)
   }
 }
 
@@ -246,6 +258,7 @@ fn Format.read_header(self, header: [u8]) -> Frame? {
   number = match @length_form {
     :fixed => read_number(field, @byte_order)
     :base_128 => read_base_128(field)
+    :short_or_long => read_short_or_long(field)
   }
 
   (length, is_set) = match @flag {
@@ -286,6 +299,7 @@ fn Format.write_header(self, edit header: [u8], width: Width, frame: Frame) {
   match @length_form {
     :fixed => write_number(edit field, @byte_order, number)
     :base_128 => write_base_128(edit field, number)
+    :short_or_long => write_short_or_long(edit field, number)
   }
 }
 

@@ -31,3 +31,31 @@ fn write_base_128(edit field: [u8], number: u64) {
     rest /= 128
   }
 }
+
+// The first byte alone says how wide this form is, and whether it's malformed.
+fn measure_short_or_long(bytes: [u8], at: Size, widest: Width) -> Span {
+  first = bytes.get(at) else 0
+  if first < 0x80 { return Span { width: 1, is_malformed: false } }
+
+  // In BER, a count of 0 means that the payload has an end marker in place of a length.
+  count = Int(first - 0x80)
+  if count == 0 or count >= widest { return Span { width: 1, is_malformed: true } }
+  Span { width: 1 + count, is_malformed: false }
+}
+
+fn read_short_or_long(field: [u8]) -> u64 {
+  require 1 <= field.size <= 9
+
+  if field.size == 1 { u64(field[0]) } else { read_number(field[1..], :big_endian) }
+}
+
+fn write_short_or_long(edit field: [u8], number: u64) {
+  require 1 <= field.size <= 9, number <= max_length(:short_or_long, field.size, :absent)
+
+  if field.size == 1 {
+    field[0] = u8(number)
+  } else {
+    field[0] = u8(0x80 + field.size - 1)
+    write_number(edit field[1..], :big_endian, number)
+  }
+}

@@ -47,8 +47,16 @@ test "a length in base 128 has a widest of 1 to 10 bytes" {
   expect rooms == [127, 268_435_455, (1 << 63) - 1, u64.max_value()]
 }
 
+test "a length that's short or long has a widest of 1 to 9 bytes" {
+  layout = Layout { length_form: :short_or_long, length_size: 1 }
+  expect Format(Layout { ..layout, length_size: each(0, 10) }) fails :bad_widest
+  rooms =
+    [1, 2, 5, 9].map(length_size => Format(Layout { ..layout, length_size }).max_frame_payload())
+  expect rooms == [127, 255, (1 << 32) - 1, u64.max_value()]
+}
+
 test "a header is described as if a length that varies took one byte" {
-  layout = Layout { length_at: 2, length_form: :base_128, length_size: 4 }
+  layout = Layout { length_at: 2, length_form: each(:base_128, :short_or_long), length_size: 4 }
   expect Format(layout).header_size == 3 and Format(layout).widest_header_size == 6
   expect Format(Layout { ..layout, header_size: 2 }) fails :length_outside_header
   expect Format(Layout {

@@ -47,6 +47,10 @@ pub fn mqtt() -> Format {
   Format(Layout { length_at: 1, length_form: :base_128, length_size: 4 })
 }
 
+pub fn ldap() -> Format {
+  Format(Layout { length_at: 1, length_form: :short_or_long, length_size: 5 })
+}
+
 // One or two bytes in base 128, which count themselves.
 pub fn self_counting() -> Format {
   Format(Layout { length_form: :base_128, length_size: 2, counts: :whole_frame })
