@@ -1,75 +1,145 @@
 // Compares the package with a plain reader that has the whole stream at once, and reads a header
 // one bit at a time. It's written from the documentation, and calls nothing of the package's.
 import framing {
-  BitMeaning, ByteOrder, Counts, Decoder, Event, Format, Layout, MoreBit, WrapOptions,
+  BitMeaning, ByteOrder, Counts, Decoder, Event, Format, Layout, LengthForm, MoreBit, WrapOptions,
 }
 import ./events { is_clean, message, too_large }
 
 type UpToTwo = Int where 0 <= it <= 2
 type UpToSeven = Int where 0 <= it <= 7
+type UpToNine = Int where 0 <= it <= 9
 type Limit = Int where 0 <= it <= 12
 type ChunkSize = Int where 1 <= it <= 20
 
 // The choices that make up a valid layout.
 data Shape {
   before: UpToTwo,
-  extra_width: UpToSeven,
+  form: LengthForm = :fixed,
+  extra_width: UpToNine,
   after: UpToTwo,
   byte_order: ByteOrder,
   counts: Counts,
   more_bit: (u8, UpToSeven, BitMeaning)?,
 }
 
-fn Shape.width(self) -> Int { 1 + @extra_width }
-fn Shape.header_size(self) -> Int { @before + @width() + @after }
+fn Shape.widest(self) -> Int {
+  1
+    + @extra_width % match @form {
+      :fixed => 8
+      :base_128 => 10
+      :short_or_long => 9
+    }
+}
+
+fn Shape.narrowest(self) -> Int {
+  if @form is :fixed { @widest() } else { 1 }
+}
+
+fn Shape.header_size(self) -> Int { @before + @narrowest() + @after }
 
 fn Shape.layout(self) -> Layout {
+  more_bit =
+    @more_bit.map(((byte, bit, means)) => MoreBit { byte: byte % @header_size(), bit, means })
+
   Layout {
     length_at: @before,
-    length_size: @width(),
+    length_form: @form,
+    length_size: @widest(),
     byte_order: @byte_order,
     counts: @counts,
     header_size: @header_size(),
-    more_bit: @more_bit.map(((byte, bit, means)) => MoreBit {
-      byte: byte % @header_size(),
-      bit,
-      means,
-    }),
+    more_bit: if @form is not :fixed and more_bit?.byte == @before { none } else { more_bit },
   }
 }
 
-// The size of a header's payload, which may be negative, and whether more parts follow.
-fn plain_header(shape: Shape, header: [u8]) -> (i128, Bool) {
-  more_bit = shape.layout().more_bit
-  var length: i128 = 0
-  for i in 0..shape.width() {
-    byte = shape.before + (if shape.byte_order is :big_endian { i } else { shape.width() - 1 - i })
-    for bit in reverse 0..8 {
-      if more_bit is some(more) and more.byte == byte and more.bit == bit { continue }
-      length = 2 * length + i128((header[byte] >> bit) & 1)
+// How many of a header's bytes its length counts, if it has this width.
+fn Shape.counted(self, width: Int) -> Int {
+  match @counts {
+    :payload => 0
+    :after_length => @after
+    :from_length => width + @after
+    :whole_frame => @before + width + @after
+  }
+}
+
+// Where the bit for parts is, if the length has this width.
+fn Shape.position(self, more: MoreBit, width: Int) -> Int {
+  if more.byte > @before { more.byte + width - @narrowest() } else { more.byte }
+}
+
+// What the first bytes of a length come to. Each case starts with a width, which for an unfinished
+// length is the narrowest that it could still have.
+type Length = unfinished(Int) | malformed(Int) | number(Int, i128)
+
+fn plain_length(shape: Shape, bytes: [u8]) -> Length {
+  var number: i128 = 0
+  match shape.form {
+    :fixed => {
+      width = shape.widest()
+      if bytes.size < width { return :unfinished(width) }
+      more_bit = shape.layout().more_bit
+      for i in 0..width {
+        at = if shape.byte_order is :big_endian { i } else { width - 1 - i }
+        for bit in reverse 0..8 {
+          if more_bit is some(more) and more.byte == shape.before + at and more.bit == bit {
+            continue
+          }
+
+          number = 2 * number + i128((bytes[at] >> bit) & 1)
+        }
+      }
+
+      :number(width, number)
+    }
+    :base_128 => {
+      for at, byte in bytes {
+        number += i128(byte % 128) << (7 * at)
+        if number > u64.max_value() { return :malformed(at + 1) }
+        if byte < 128 { return :number(at + 1, number) }
+        if at + 2 > shape.widest() { return :malformed(at + 1) }
+      }
+
+      :unfinished(bytes.size + 1)
+    }
+    :short_or_long => {
+      first = bytes.first() else return :unfinished(1)
+      if first < 128 { return :number(1, first) }
+      width = 1 + Int(first % 128)
+      if first == 128 or width > shape.widest() { return :malformed(1) }
+      if bytes.size < width { return :unfinished(width) }
+      for byte in bytes[1..width] { number = 256 * number + byte }
+      :number(width, number)
     }
   }
+}
 
-  counted = match shape.counts {
-    :payload => 0
-    :after_length => shape.after
-    :from_length => shape.width() + shape.after
-    :whole_frame => header.size
+// The header that some bytes start with. If they stop sooner, only its `size` is known, and is the
+// least that it could be. The payload's size is negative if the length is bad.
+data Header { size: Int, payload_size: i128 = -1, has_more: Bool = false }
+
+fn plain_header(shape: Shape, bytes: [u8]) -> Header {
+  (width, number) = match plain_length(shape, bytes[min(shape.before, bytes.size)..]) {
+    :unfinished(width) => return Header { size: shape.before + width + shape.after }
+    :malformed(width) => return Header { size: shape.before + width }
+    :number(width, number) => (width, number)
   }
 
-  more = more_bit else return (length - counted, false)
-  value = (header[more.byte] >> more.bit) & 1
-  (length - counted, value == if more.means is :more_follow { 1 } else { 0 })
+  size = shape.before + width + shape.after
+  if bytes.size < size { return Header { size } }
+  payload_size = number - shape.counted(width)
+  more = shape.layout().more_bit else return Header { size, payload_size }
+  value = (bytes[shape.position(more, width)] >> more.bit) & 1
+  Header { size, payload_size, has_more: value == if more.means is :more_follow { 1 } else { 0 } }
 }
 
 data Reading { events: List<Event>, needed: i128, is_clean: Bool }
 
 fn plain_read(shape: Shape, limit: Int, stream: [u8]) -> Reading {
   var events = List<Event>(), at = 0, message_start = 0, total: i128 = 0, payload = List<u8>()
-  while stream.size - at >= shape.header_size() {
-    header = stream[at..at + shape.header_size()]
+  while stream.size - at >= plain_header(shape, stream[at..]).size {
+    Header { size: header_size, payload_size: size, has_more } = plain_header(shape, stream[at..])
+    header = stream[at..at + header_size]
     at += header.size
-    (size, has_more) = plain_header(shape, header)
     if size < 0 {
       events.push(:bad_length(header))
       return Reading { events, needed: 0, is_clean: false }
@@ -90,7 +160,7 @@ fn plain_read(shape: Shape, limit: Int, stream: [u8]) -> Reading {
 
   Reading {
     events,
-    needed: at + shape.header_size() - stream.size,
+    needed: at + plain_header(shape, stream[at..]).size - stream.size,
     is_clean: message_start == stream.size,
   }
 }
@@ -107,7 +177,7 @@ fn expect_agreement(shape: Shape, limit: Int, stream: [u8], sizes: [ChunkSize]) 
 
     expect Reading { events, needed: decoder.needed(), is_clean: is_clean(decoder) }
       == plain_read(shape, limit, stream[..at])
-    expect decoder.buffered() <= limit + shape.header_size()
+    expect decoder.buffered() <= limit + shape.before + shape.widest() + shape.after
   }
 }
 
@@ -116,9 +186,11 @@ data Outgoing { payload: Payload, header: [u8; 12], part_size: ChunkSize }
 type Conversation = List<Outgoing> where it.size <= 6
 
 fn wrapped(shape: Shape, outgoing: Outgoing) -> List<u8> {
+  var header = copy outgoing.header[..shape.header_size()]
+  if shape.form is not :fixed { header[shape.before] %= 128 }  // This makes its length one byte.
   options = WrapOptions {
-    header: outgoing.header[..shape.header_size()],
-    max_part_size: if shape.more_bit is none { 16 } else { outgoing.part_size },
+    header,
+    max_part_size: if shape.layout().more_bit is none { 16 } else { outgoing.part_size },
   }
 
   Format(shape.layout()).wrap(outgoing.payload, options)
@@ -140,10 +212,10 @@ test "each part is as full as it may be, and keeps the header's other bits" (
   var at = 0
   while at < wire.size {
     header = wire[at..at + shape.header_size()]
-    (size, has_more) = plain_header(shape, header)
+    Header { payload_size: size, has_more, .. } = plain_header(shape, header)
     expect if has_more { size == most } else { size <= most }
     for byte in 0..header.size {
-      if shape.before <= byte < shape.before + shape.width() { continue }
+      if shape.before <= byte < shape.before + shape.narrowest() { continue }
       ignored = if more_bit is some(more) and more.byte == byte { u8(1) << more.bit } else { 0 }
       expect (header[byte] | ignored) == (outgoing.header[byte] | ignored)
     }
@@ -216,4 +288,107 @@ test "reading just what's needed ends exactly at each message's end" (
       expect events is [:message(found)] and found.payload == outgoing.payload
     }
   }
+}
+
+type VaryingShape = Shape where it.form is not :fixed
+
+// A frame whose length varies and has this width, or none if that can't say its number.
+fn plain_frame(
+  shape: Shape,
+  others: [u8; 4],
+  width: Int,
+  payload: [u8],
+  has_more: Bool,
+) -> List<u8>? {
+  number = i128(payload.size + shape.counted(width))
+  length = if shape.form is :base_128 {
+    List.filled_by(
+      width,
+      at => u8((number >> (7 * at)) % 128 + (if at < width - 1 { 128 } else { 0 })),
+    )
+  } else if width == 1 {
+    [u8(number % 128)]
+  } else {
+    [u8(127 + width)] + List.filled_by(width - 1, at => u8((number >> (8 * at)) % 256)).reversed()
+  }
+
+  if plain_length(shape, length) != :number(width, number) { return none }
+  var header = concat([others[..shape.before], length, others[2..2 + shape.after]])
+  if shape.layout().more_bit is some(more) {
+    edit byte = header[shape.position(more, width)]
+    byte &= ~(u8(1) << more.bit)
+    if has_more == (more.means is :more_follow) { byte |= u8(1) << more.bit }
+  }
+
+  header + payload
+}
+
+// All the ways that a peer may write a frame, the narrowest first.
+fn plain_frames(shape: Shape, others: [u8; 4], payload: [u8], has_more: Bool) -> List<List<u8>> {
+  List
+    .filled_by(shape.widest(), at => at + 1)
+    .filter_map(width => plain_frame(shape, others, width, payload, has_more))
+}
+
+data Part { payload: Payload, others: [u8; 4], choice: u8 }
+type Parts = List<Part> where 1 <= it.size <= 4
+
+test "the payload is the same whatever widths a peer chooses" (
+  shape: VaryingShape,
+  limit: Limit,
+  parts: Parts,
+  sizes: List<ChunkSize>,
+) {
+  sent = if shape.layout().more_bit is none { parts[..1] } else { parts[..] }
+  var wire = List<u8>()
+  for at, part in sent {
+    frames = plain_frames(shape, part.others, part.payload, at < sent.size - 1)
+    wire.extend(frames[part.choice % frames.size])
+  }
+
+  expect Decoder(Format(shape.layout()), 64).feed(wire) is [:message(found)]
+    and found.payload == sent.flat_map(part => part.payload)
+  expect_agreement(shape, limit, wire + wire, sizes)
+}
+
+test "a frame is sent in its narrowest form, whatever the width of the header that's given" (
+  shape: VaryingShape,
+  others: [u8; 4],
+  choice: u8,
+  shortfall: UpToNine,
+) {
+  format = Format(shape.layout())
+  headers = plain_frames(shape, others, "", true)
+  options = WrapOptions { header: headers[choice % headers.size] }
+  for boundary in [9, 128, 256, 16_384] {
+    payload = List.filled(boundary - shortfall, u8(7))
+    if plain_frames(shape, others, payload, false) is [narrowest, ..] {
+      expect format.wrap(payload, options) == narrowest
+    } else {
+      expect payload.size > format.max_frame_payload()
+    }
+  }
+}
+
+// Random bytes seldom make a long length or a small number.
+table Edge      | byte: u8 {
+  zero          | 0
+  one           | 1
+  two           | 2
+  largest_short | 0x7f
+  top_bit       | 0x80
+  top_and_one   | 0x81
+  top_and_two   | 0x82
+  top_and_eight | 0x88
+  all_ones      | 0xff
+}
+
+test "the decoder agrees on the bytes where a length that varies changes its meaning" (
+  shape: VaryingShape,
+  limit: Limit,
+  runs: List<(Edge, UpToNine)>,
+  sizes: List<ChunkSize>,
+) {
+  stream = runs.flat_map(((edge, count)) => List.filled(count, edge.byte))
+  expect_agreement(shape, limit, stream, sizes)
 }
