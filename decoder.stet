@@ -170,20 +170,18 @@ pub fn Decoder.finish(self) fails EndError {
   if not @header.is_empty() or @joiner.progress is not :between_messages { fail :cut_short }
 }
 
-// The most bytes to take in at once. That's what's needed, except that it stops where a length that
-// varies could end, since the length could also turn out to be malformed there.
-fn Decoder.step_size(self) -> u64 {
-  if @format.length_form is not :fixed and @phase is :in_header {
-    length_end = @format.length_at + @format.measure_length(@header).width
-    if @header.size < length_end { return u64(length_end - @header.size) }
+// The most bytes to take in at once. It's less than what's needed if an event could come sooner.
+inline fn Decoder.step_size(self) -> u64 {
+  match @phase {
+    :in_header => u64(@format.next_stop(@header) - @header.size)
+    :in_payload(rest) => rest.payload_size
+    :broken => 0
   }
-
-  @needed()
 }
 
 // Takes in some or all of the bytes of one step.
 fn Decoder.accept(edit self, bytes: [u8]) -> Event? {
-  require 0 < bytes.size <= @step_size()
+  proved require 0 < bytes.size <= @step_size()
 
   claim (old self).reads(bytes, outcome_if_any(result), self)
 

@@ -94,6 +94,7 @@ pub type Format {
   byte_order: ByteOrder,
   overhead: Size,  // How many of the header's bytes the length counts.
   counts_itself: Bool,
+  max_payload: u64,
   flag: Flag,
   flag_means: BitMeaning,
 }
@@ -137,7 +138,8 @@ pub fn Format.new(layout: Layout) -> Format fails LayoutError {
 
   flag = find_flag(layout, length_size, header_size)
   widest_overhead = overhead + (if counts_itself { growth } else { 0 })
-  if widest_overhead >= max_length(length_form, widest, flag) { fail :no_room_for_payload }
+  most = max_length(length_form, widest, flag)
+  if widest_overhead >= most { fail :no_room_for_payload }
   format = Format {
     header_size,
     widest_header_size,
@@ -148,6 +150,7 @@ pub fn Format.new(layout: Layout) -> Format fails LayoutError {
     byte_order: layout.byte_order,
     overhead,
     counts_itself,
+    max_payload: most - u64(widest_overhead),
     flag,
     flag_means: layout.more_bit?.means else :more_follow,
   }
@@ -188,7 +191,7 @@ pub fn Format.max_frame_payload(self) -> u64 {
   spec length_bits = 8 * @length_size - (if @flag is :in_length(_) { 1 } else { 0 })
   claim result + @overhead == (1 << length_bits) - 1
 
-  max_length(@length_form, @widest, @flag) - @overhead_at(@widest)
+  @max_payload
 }
 
 // The largest number that a length of this width can say.
@@ -202,49 +205,22 @@ fn max_length(form: LengthForm, width: Width, flag: Flag) -> u64 {
   u64.max_value() >> (64 - min(bits, 64))
 }
 
-// How many of the header's bytes a length of this width counts.
-fn Format.overhead_at(self, width: Width) -> u64 {
-  require @length_size <= width
-
-  u64(@overhead + (if @counts_itself { width - @length_size } else { 0 }))
-}
-
-// The narrowest width at which the length can count this much payload.
-fn Format.narrowest_width(self, payload_size: u64) -> Width {
-  for width in @length_size..@widest {
-    most = max_length(@length_form, width, @flag)
-    if @overhead_at(width) <= most and payload_size <= most - @overhead_at(width) { return width }
-  }
-
-  @widest
-}
-
-// Where one of the header's other bytes is, once the length has this width.
-fn Format.moved(self, at: Size, width: Width) -> Int {
-  if at < @length_at { at } else { at + width - @length_size }
-}
-
-// Measures the length of the header that starts with these bytes, filled out with zeros.
-fn Format.measure_length(self, bytes: [u8]) -> Span {
-  match @length_form {
-    :fixed => Span { width: @length_size, is_malformed: false }
-    :base_128 => measure_base_128(bytes, @length_at, @widest)
-    :short_or_long => measure_short_or_long(bytes, @length_at, @widest)
-  }
-}
-
 // The size of the shortest header that starts with these bytes. If they have a malformed length,
 // the header ends at the byte that shows it.
-fn Format.measure_header(self, bytes: [u8]) -> Size {
-  if @length_form is :fixed { return @header_size }
-  length = @measure_length(bytes)
-  length.width + (if length.is_malformed { @length_at } else { @header_size - @length_size })
+inline fn Format.measure_header(self, bytes: [u8]) -> Size {
+  if @length_form is :fixed { @header_size } else { @measure_varying_header(bytes) }
+}
+
+// How far to read an unfinished header before looking at it again. That's its end, but first the
+// end of a length that varies, whose last byte may turn out to be malformed or to ask for more.
+inline fn Format.next_stop(self, bytes: [u8]) -> Size {
+  if @length_form is :fixed { @header_size } else { @next_varying_stop(bytes) }
 }
 
 // Returns none if the header's length is malformed, or less than the header bytes that it has to
 // count.
 fn Format.read_header(self, header: [u8]) -> Frame? {
-  require header.size == @measure_header(header)
+  proved require header.size == @measure_header(header)
 
   claim if result is some(frame) {
     frame.payload_size == @announced_size(header) and frame.is_last == @marks_last_part(header)
@@ -252,22 +228,24 @@ fn Format.read_header(self, header: [u8]) -> Frame? {
     @announced_size(header) < 0
   }
 
-  Span { width, is_malformed } = @measure_length(header)
-  if is_malformed { return none }
-  field = header[@length_at..@length_at + width]
-  number = match @length_form {
-    :fixed => read_number(field, @byte_order)
-    :base_128 => read_base_128(field)
-    :short_or_long => read_short_or_long(field)
-  }
+  if @length_form is :fixed { @read_fixed_header(header) } else { @read_varying_header(header) }
+}
 
+fn Format.read_fixed_header(self, header: [u8]) -> Frame? {
+  require @length_form is :fixed, header.size == @header_size
+
+  number = read_number(header[@length_at..@length_at + @length_size], @byte_order)
   (length, is_set) = match @flag {
     :absent => (number, false)
     :in_length(place) => remove_bit(number, place)
-    :in_byte(at, bit) => (number, ((header[@moved(at, width)] >> bit) & 1) == 1)
+    :in_byte(at, bit) => (number, ((header[at] >> bit) & 1) == 1)
   }
 
-  overhead = @overhead_at(width)
+  @frame_for(length, u64(@overhead), is_set)
+}
+
+// What a header says, given its length's number and whether its bit for continued parts is set.
+fn Format.frame_for(self, length: u64, overhead: u64, is_set: Bool) -> Frame? {
   if length < overhead { return none }
   Frame {
     payload_size: length - overhead,
@@ -275,32 +253,24 @@ fn Format.read_header(self, header: [u8]) -> Frame? {
   }
 }
 
-// Sets the length and the bit for continued parts in a header, and leaves the rest of it alone.
-fn Format.write_header(self, edit header: [u8], width: Width, frame: Frame) {
-  require header.size == @header_size + width - @length_size
-  require frame.payload_size <= @max_frame_payload(), width == @narrowest_width(frame.payload_size)
+// Sets a fixed length and the bit for continued parts in a header, and leaves the rest of it alone.
+fn Format.write_fixed_header(self, edit header: [u8], frame: Frame) {
+  require @length_form is :fixed, header.size == @header_size
+  proved require frame.payload_size <= @max_frame_payload()
 
   claim @announced_size(header) == frame.payload_size
   claim @marks_last_part(header) == (frame.is_last or @flag is :absent)
   claim @has_other_bits(header, old header)
 
   is_set = frame.is_last == (@flag_means is :last_part)
-  var number = frame.payload_size + @overhead_at(width)
+  var number = frame.payload_size + u64(@overhead)
   match @flag {
     :absent => {}
     :in_length(place) => number = insert_bit(number, place, is_set)
-    :in_byte(at, bit) => {
-      edit byte = header[@moved(at, width)]
-      byte = set_bit(byte, bit, is_set)
-    }
+    :in_byte(at, bit) => header[at] = set_bit(header[at], bit, is_set)
   }
 
-  edit field = header[@length_at..@length_at + width]
-  match @length_form {
-    :fixed => write_number(edit field, @byte_order, number)
-    :base_128 => write_base_128(edit field, number)
-    :short_or_long => write_short_or_long(edit field, number)
-  }
+  write_number(edit header[@length_at..@length_at + @length_size], @byte_order, number)
 }
 
 fn set_bit(byte: u8, bit: BitInByte, is_set: Bool) -> u8 {

@@ -247,7 +247,7 @@ pub spec fn Format.cannot_wrap(self, payload: [u8], options: WrapOptions) -> Boo
 // Whether this is the right error for a message that can't be wrapped with these options.
 pub spec fn Format.explains(self, error: WrapError, options: WrapOptions) -> Bool {
   match error {
-    :malformed_length => @measure_length(options.header).is_malformed
+    :malformed_length => @length_form is not :fixed and @measure_length(options.header).is_malformed
     :header_too_long => options.header.size > @header_size
     :payload_too_long(most) => options.header.size <= @header_size and most == @part_size(options)
   }

@@ -1,10 +1,90 @@
-// Lengths whose width varies from frame to frame.
+// Lengths whose width varies from frame to frame. Each method here is the counterpart of one for a
+// fixed length, and is kept apart so that a fixed length doesn't pay for it.
 part of framing
 
 type Width = Int where 1 <= it <= 10
 
 // How many bytes a length takes. A malformed one ends at the first byte that shows it.
 data Span { width: Width, is_malformed: Bool }
+
+// Measures the length of the header that starts with these bytes, filled out with zeros.
+fn Format.measure_length(self, bytes: [u8]) -> Span {
+  if @length_form is :base_128 {
+    measure_base_128(bytes, @length_at, @widest)
+  } else {
+    measure_short_or_long(bytes, @length_at, @widest)
+  }
+}
+
+fn Format.measure_varying_header(self, bytes: [u8]) -> Size {
+  length = @measure_length(bytes)
+  length.width + (if length.is_malformed { @length_at } else { @header_size - 1 })
+}
+
+fn Format.next_varying_stop(self, bytes: [u8]) -> Size {
+  width = @measure_length(bytes).width
+  if bytes.size < @length_at + width { @length_at + width } else { @header_size + width - 1 }
+}
+
+fn Format.read_varying_header(self, header: [u8]) -> Frame? {
+  Span { width, is_malformed } = @measure_length(header)
+  if is_malformed { return none }
+
+  field = header[@length_at..@length_at + width]
+  length = if @length_form is :base_128 { read_base_128(field) } else { read_short_or_long(field) }
+  is_set = @flag is :in_byte(at, bit) and ((header[@moved(at, width)] >> bit) & 1) == 1
+  @frame_for(length, @overhead_at(width), is_set)
+}
+
+// Appends the given header bytes, filled out with zeros, with this frame's length and bit in place
+// of their own.
+fn Format.append_varying_header(self, edit wire: List<u8>, given: [u8], frame: Frame) {
+  width = @narrowest_width(frame.payload_size)
+  given_length_end = @length_at + @measure_length(given).width
+
+  start = wire.size
+  wire.extend(given.first_items(@length_at))
+  wire.grow_to(start + @length_at + width, 0)
+  wire.extend(given[min(given_length_end, given.size)..])
+  wire.grow_to(start + @header_size + width - 1, 0)
+  @write_varying_header(edit wire[start..], width, frame)
+}
+
+// Sets the length and the bit for continued parts in a header that has room for this width.
+fn Format.write_varying_header(self, edit header: [u8], width: Width, frame: Frame) {
+  if @flag is :in_byte(at, bit) {
+    edit byte = header[@moved(at, width)]
+    byte = set_bit(byte, bit, frame.is_last == (@flag_means is :last_part))
+  }
+
+  number = frame.payload_size + @overhead_at(width)
+  edit field = header[@length_at..@length_at + width]
+  if @length_form is :base_128 {
+    write_base_128(edit field, number)
+  } else {
+    write_short_or_long(edit field, number)
+  }
+}
+
+// The narrowest width at which the length can count this much payload.
+fn Format.narrowest_width(self, payload_size: u64) -> Width {
+  for width in 1..@widest {
+    most = max_length(@length_form, width, @flag)
+    if @overhead_at(width) <= most and payload_size <= most - @overhead_at(width) { return width }
+  }
+
+  @widest
+}
+
+// How many of the header's bytes a length of this width counts.
+fn Format.overhead_at(self, width: Width) -> u64 {
+  u64(@overhead + (if @counts_itself { width - 1 } else { 0 }))
+}
+
+// Where one of the header's other bytes is, once the length has this width.
+fn Format.moved(self, at: Size, width: Width) -> Int {
+  if at < @length_at { at } else { at + width - 1 }
+}
 
 // Measures the length at this position. Bytes that are missing count as zeros, which end a length
 // as soon as it can end.

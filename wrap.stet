@@ -63,7 +63,10 @@ pub fn Format.wrap_into(
 
   claim if fails error { @explains(error, options) }
 
-  if @measure_length(options.header).is_malformed { fail :malformed_length }
+  if @length_form is not :fixed and @measure_length(options.header).is_malformed {
+    fail :malformed_length
+  }
+
   if options.header.size > @measure_header(options.header) { fail :header_too_long }
   room = Int(min(@max_frame_payload(), u64(options.max_part_size)))
   if payload.size > room and @flag is :absent { fail :payload_too_long(room) }
@@ -93,15 +96,15 @@ pub fn Format.wrap_into(
   proof wrapping_carries(self, wire[old wire.size..], payload, options)
 }
 
-fn Format.append_frame(
+inline fn Format.append_frame(
   self,
   edit wire: List<u8>,
   options: WrapOptions,
   payload: [u8],
   is_last: Bool,
 ) {
-  require not @measure_length(options.header).is_malformed
-  require options.header.size <= @measure_header(options.header)
+  proved require @length_form is :fixed or not @measure_length(options.header).is_malformed
+  proved require options.header.size <= @measure_header(options.header)
   require payload.size <= @max_frame_payload()
   require is_last or @flag is not :absent
   proved require if is_last {
@@ -113,26 +116,16 @@ fn Format.append_frame(
   claim (old wire).is_prefix_of(wire)
     and @are_full_parts(wire[old wire.size..], payload, options, is_last)
 
-  start = wire.size
-  width = @narrowest_width(u64(payload.size))
-  wire.reserve(@header_size + width - @length_size + payload.size)
-  @append_given_header(edit wire, options.header, width)
-  @write_header(edit wire[start..], width, Frame { payload_size: u64(payload.size), is_last })
-  wire.extend(payload)
-}
-
-// Appends the given header bytes, filled out with zeros, with room for a length of this width in
-// place of their own.
-fn Format.append_given_header(self, edit wire: List<u8>, given: [u8], width: Width) {
-  start = wire.size
-  given_width = @measure_length(given).width
-  if given_width == width {
-    wire.extend(given)
+  frame = Frame { payload_size: u64(payload.size), is_last }
+  wire.reserve(@widest_header_size + payload.size)
+  if @length_form is :fixed {
+    start = wire.size
+    wire.extend(options.header)
+    wire.grow_by(@header_size - options.header.size, 0)
+    @write_fixed_header(edit wire[start..], frame)
   } else {
-    wire.extend(given.first_items(@length_at))
-    wire.grow_to(start + @length_at + width, 0)
-    wire.extend(given[min(@length_at + given_width, given.size)..])
+    @append_varying_header(edit wire, options.header, frame)
   }
 
-  wire.grow_to(start + @header_size + width - @length_size, 0)
+  wire.extend(payload)
 }
