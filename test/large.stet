@@ -1,5 +1,5 @@
 // Runs streams of a real size through the package, and prints how long each one takes.
-import framing { Decoder, Format, Layout, MoreBit, WrapOptions }
+import framing { Decoder, Format, Layout, LengthForm, MoreBit, WrapOptions }
 import runtime
 import tasks
 
@@ -29,7 +29,10 @@ fn Tally.feed(edit self, edit decoder: Decoder, bytes: [u8], most_buffered: Int)
 fn many_small_messages(format: Format) {
   var wire = List<u8>(), decoder = Decoder(format, 32), tally = Tally {}
   for _ in 0..10_000 { format.wrap_into(edit wire, [7; 32]) }
-  for _ in 0..500 { tally.feed(edit decoder, wire, 32 + format.header_size) }
+  for _ in 0..500 {
+    tally.feed(edit decoder, wire, 32 + format.widest_header_size)
+  }
+
   decoder.finish()
   if tally != (Tally { messages: 5_000_000, payload_bytes: 160_000_000 }) {
     fail Wrong { what: "small messages gave {tally}" }
@@ -57,6 +60,36 @@ fn skip_eight_gibibytes(format: Format) {
   }
 
   tally.feed(edit decoder, format.wrap("next"), 0)
+  decoder.finish()
+  if tally != (Tally { messages: 1, payload_bytes: 4, too_large: 1 }) {
+    fail Wrong { what: "skipping gave {tally}" }
+  }
+}
+
+// The most that an MQTT frame can carry is delivered whole, and a byte more is refused.
+fn largest_mqtt_frame() {
+  mqtt = Format(Layout { length_at: 1, length_form: :base_128, length_size: 4 })
+  var payload = List.filled(256 * mebibyte - 1, u8(7))
+  events = Decoder(mqtt, payload.size).feed(mqtt.wrap(payload, WrapOptions { header: [0x30] }))
+  if not (events is [:message(message)]
+      and message.header == [0x30, 0xff, 0xff, 0xff, 0x7f]
+      and message.payload == payload) {
+    fail Wrong { what: "the largest MQTT frame wasn't delivered" }
+  }
+
+  payload.push(7)
+  _ = mqtt.wrap(payload) catch :payload_too_long(268_435_455) { return }
+  fail Wrong { what: "a payload that's too long for MQTT was wrapped" }
+}
+
+// The most that an LDAP frame can announce, and then a message that fits.
+fn skip_largest_ldap_frame() {
+  ldap = Format(Layout { length_at: 1, length_form: :short_or_long, length_size: 5 })
+  zeros = List.filled(mebibyte, u8(0))
+  var decoder = Decoder(ldap, 1000), tally = Tally {}
+  tally.feed(edit decoder, [0x30, 0x84, 0xff, 0xff, 0xff, 0xff], ldap.widest_header_size)
+  for _ in 0..4095 { tally.feed(edit decoder, zeros, ldap.widest_header_size) }
+  tally.feed(edit decoder, zeros[1..] + ldap.wrap("next"), ldap.widest_header_size)
   decoder.finish()
   if tally != (Tally { messages: 1, payload_bytes: 4, too_large: 1 }) {
     fail Wrong { what: "skipping gave {tally}" }
@@ -108,4 +141,14 @@ fn main() {
   timed("100 MiB in parts of 100 bytes", () => one_message_in_small_parts(format))
   timed("8 GiB skipped", () => skip_eight_gibibytes(format))
   timed("33 MiB held, and then freed", () => memory_stops_at_the_limit(format))
+
+  for length_form in [LengthForm.base_128, :short_or_long] {
+    more_bit = MoreBit { byte: 1, bit: 0 }
+    varying = Format(Layout { length_form, length_size: 5, header_size: 2, more_bit })
+    timed("5 million messages, {length_form.name}", () => many_small_messages(varying))
+    timed("100 MiB in parts, {length_form.name}", () => one_message_in_small_parts(varying))
+  }
+
+  timed("256 MiB in one MQTT frame", () => largest_mqtt_frame())
+  timed("4 GiB skipped in one LDAP frame", () => skip_largest_ldap_frame())
 }

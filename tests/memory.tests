@@ -130,3 +130,24 @@ test "the earlier parts are freed at a bad length, since they can never be deliv
   stream = concat([message_of(format, 5000, 4000)[..3 + 4000], [0, 0, 2]])
   expect usage(format, 5000, stream, each(7, stream.size)).last() == Usage { heap: 0, buffered: 0 }
 }
+
+test "where the length varies, the memory stays within the limit and the widest header" (
+  header_size: HeaderSize,
+  limit: ByteCount,
+  sent: Conversation,
+  chunk_size: PieceSize,
+) {
+  format = Format(Layout {
+    length_form: each(:base_128, :short_or_long),
+    length_size: 3,
+    header_size,
+    more_bit: MoreBit { byte: 1, bit: 7 },
+  })
+
+  stream = sent.flat_map(outgoing => message_of(format, outgoing.size, outgoing.part_size))
+  header_cost = cost_of(header_size + 2)
+  for now in usage(format, limit, stream, chunk_size) {
+    expect now.buffered <= now.heap <= header_cost + cost_of(min(limit, 2 * now.buffered))
+    if now.buffered == 0 { expect now.heap == 0 }
+  }
+}
