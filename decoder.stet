@@ -46,8 +46,8 @@ pub type Decoder {
 }
   claim @header.size <= @format.widest_header_size
   claim match @phase {
-    :in_header => @header.size < @format.measure_header(@header)
-    :in_payload(rest) => @header.size == @format.measure_header(@header)
+    :in_header => @header.size < @format.extent(@header)
+    :in_payload(rest) => @header.size == @format.extent(@header)
       and rest.payload_size > 0
       and @joiner.progress is not :between_messages
       and not @joiner.would_overflow(rest.payload_size)
@@ -100,7 +100,7 @@ pub fn Decoder.feed(edit self, chunk: [u8]) -> List<Event> {
 // to pass in again later or to hand to another protocol.
 //
 // A `too_large` is complete at the end of a header, and the end of the skipped message is no event.
-// To stop there, feed at most what's `needed`, for as long as `finish` fails with `cut_short`.
+// To stop there, pass this at most what's `needed`, for as long as `finish` fails with `cut_short`.
 pub fn Decoder.feed_until_event(edit self, chunk: [u8]) -> (Size, Event?) {
   claim terminates
   claim if result.1 is none { result.0 == chunk.size } else { 0 < result.0 <= chunk.size }
@@ -121,6 +121,7 @@ pub fn Decoder.feed_until_event(edit self, chunk: [u8]) -> (Size, Event?) {
 
     count = Int(min(@step_size(), u64(chunk.size - at)))
     prove has_no_event((old self).future(chunk[..at + count - 1])) by {
+      extent_is_kept(@format, @header, @header + chunk[at..at + count - 1])
       prove has_no_event(@future(chunk[at..at + count - 1]))
     }
 
@@ -184,6 +185,15 @@ fn Decoder.accept(edit self, bytes: [u8]) -> Event? {
   proved require 0 < bytes.size <= @step_size()
 
   claim (old self).reads(bytes, outcome_if_any(result), self)
+
+  proof extent_is_kept(@format, @header, @header + bytes)
+  prove every later: Stream {
+    if @format.extent(@header + bytes) == @header.size + bytes.size {
+      @format.extent(@header + (bytes + later.bytes)) == @header.size + bytes.size
+    }
+  } by {
+    extent_is_kept(@format, @header + bytes, @header + (bytes + later.bytes))
+  }
 
   rest = if @phase is :in_payload(before) {
     @joiner.add(bytes, before)

@@ -20,6 +20,8 @@ part decoder
 part joiner
 part meaning
 part layout_meaning
+part varying_meaning
 part laws
 part proofs/lemmas
 part proofs/layouts
+part proofs/varying

@@ -107,6 +107,9 @@ pub type Format {
     },
     overhead + (if counts_itself { widest - length_size } else { 0 })
       < max_length(length_form, widest, flag),
+    max_payload
+      == max_length(length_form, widest, flag)
+        - u64(overhead + (if counts_itself { widest - length_size } else { 0 })),
     match flag {
       :absent => true
       :in_length(place) => length_form is :fixed and place < 8 * length_size
@@ -189,7 +192,11 @@ fn find_flag(layout: Layout, length_size: LengthSize, header_size: Size) -> Flag
 // The most bytes of payload that one frame can carry.
 pub fn Format.max_frame_payload(self) -> u64 {
   spec length_bits = 8 * @length_size - (if @flag is :in_length(_) { 1 } else { 0 })
-  claim result + @overhead == (1 << length_bits) - 1
+  claim if @length_form is :fixed {
+    result + @overhead == (1 << length_bits) - 1
+  } else {
+    result + @counted(@widest) == @varying().largest(@widest)
+  }
 
   @max_payload
 }
@@ -208,31 +215,36 @@ fn max_length(form: LengthForm, width: Width, flag: Flag) -> u64 {
 // The size of the shortest header that starts with these bytes. If they have a malformed length,
 // the header ends at the byte that shows it.
 inline fn Format.measure_header(self, bytes: [u8]) -> Size {
+  claim result == @extent(bytes)
+
   if @length_form is :fixed { @header_size } else { @measure_varying_header(bytes) }
 }
 
 // How far to read an unfinished header before looking at it again. That's its end, but first the
 // end of a length that varies, whose last byte may turn out to be malformed or to ask for more.
 inline fn Format.next_stop(self, bytes: [u8]) -> Size {
+  proved require bytes.size < @extent(bytes)
+
+  claim result == @stop(bytes) and bytes.size < result <= @extent(bytes)
+
+  proof extent_is_kept(self, bytes, bytes)
   if @length_form is :fixed { @header_size } else { @next_varying_stop(bytes) }
 }
 
 // Returns none if the header's length is malformed, or less than the header bytes that it has to
 // count.
 fn Format.read_header(self, header: [u8]) -> Frame? {
-  proved require header.size == @measure_header(header)
+  proved require header.size == @extent(header)
 
-  claim if result is some(frame) {
-    frame.payload_size == @announced_size(header) and frame.is_last == @marks_last_part(header)
-  } else {
-    @announced_size(header) < 0
-  }
+  claim @says(header, result)
 
   if @length_form is :fixed { @read_fixed_header(header) } else { @read_varying_header(header) }
 }
 
 fn Format.read_fixed_header(self, header: [u8]) -> Frame? {
   require @length_form is :fixed, header.size == @header_size
+
+  claim @says(header, result)
 
   number = read_number(header[@length_at..@length_at + @length_size], @byte_order)
   (length, is_set) = match @flag {
@@ -258,9 +270,7 @@ fn Format.write_fixed_header(self, edit header: [u8], frame: Frame) {
   require @length_form is :fixed, header.size == @header_size
   proved require frame.payload_size <= @max_frame_payload()
 
-  claim @announced_size(header) == frame.payload_size
-  claim @marks_last_part(header) == (frame.is_last or @flag is :absent)
-  claim @has_other_bits(header, old header)
+  claim @is_header_for(header, frame, old header)
 
   is_set = frame.is_last == (@flag_means is :last_part)
   var number = frame.payload_size + u64(@overhead)

@@ -49,6 +49,36 @@ pub proof fn unfinished_message_is_awaited(
   rest_is_awaited(format, limit, :nothing, wire, payload, arrived)
 }
 
+// A stream that's cut short stays so until the last of the bytes that are needed, unless an earlier
+// one gives an event.
+pub proof fn too_few_bytes_are_cut_short(decoder: Decoder, bytes: [u8], arrived: Int) {
+  require is_cut_short(decoder.future([])), 0 <= arrived < bytes.size <= decoder.needed()
+  require has_no_event(decoder.future(bytes))
+    or has_no_event(decoder.future(bytes[..bytes.size - 1]))
+
+  claim is_cut_short(decoder.future(bytes[..arrived]))
+
+  so_far = decoder.header + bytes[..arrived]
+  extent_is_kept(decoder.format, decoder.header, so_far)
+  extent_is_kept(decoder.format, so_far, decoder.header + bytes)
+  extent_is_kept(decoder.format, so_far, decoder.header + bytes[..bytes.size - 1])
+}
+
+// A frame that's a whole message by a layout is one by its format.
+pub proof fn frame_is_carried(format: Format, layout: Layout, frame: [u8]) {
+  spec end = layout.extent(frame)
+
+  require format.follows(layout), 0 <= end <= frame.size
+  require layout.announced_size(frame[..end]) == frame.size - end
+  require layout.marks_last_part(frame[..end])
+
+  claim format.carries(frame, frame[end..])
+
+  prove format.reads_as(layout, Stream { bytes: frame }.bytes)
+  prove format.reads_as(layout, Stream { bytes: frame[..end] }.bytes)
+  extent_is_kept(format, frame[..end], frame)
+}
+
 // Reading the bytes before a cut, and then those after it, is reading all of them.
 pub proof fn reads_join(
   start: Decoder,
@@ -82,4 +112,9 @@ pub spec fn awaits(all: [Outcome], missing: Int, should_be_clean: Bool) -> Bool 
   all.last() is some(:end(needed, is_clean))
     and 0 < needed <= missing
     and is_clean == should_be_clean
+}
+
+// Whether a stream with these outcomes stops partway through a message, with no bad length.
+pub spec fn is_cut_short(all: [Outcome]) -> Bool {
+  all.last() is some(:end(needed, false)) and needed > 0
 }

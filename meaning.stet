@@ -20,12 +20,13 @@ pub spec fn read_stream(format: Format, limit: Int, stream: [u8]) -> [Outcome] {
 spec fn read_frames(format: Format, limit: Int, so_far: SoFar, stream: [u8]) -> [Outcome] {
   decreases (stream.size, 0)
 
-  if stream.size < format.header_size {
-    return [:end(format.header_size - stream.size, stream.size == 0 and so_far is :nothing)]
+  end = format.extent(stream)
+  if stream.size < end {
+    return [:end(end - stream.size, stream.size == 0 and so_far is :nothing)]
   }
 
-  header = stream[..format.header_size]
-  rest = stream[format.header_size..]
+  header = stream[..end]
+  rest = stream[end..]
   size = format.announced_size(header)
   if size < 0 { return [:bad_length(header), :end(0, false)] }
 
@@ -60,30 +61,82 @@ spec fn read_payload(
   if after is :joined(payload) { [Outcome.message(header, payload)] + later } else { later }
 }
 
-// The size of a header's payload. It's negative if the length is too small to count the header.
-spec fn Format.announced_size(self, header: [u8]) -> Int {
+// The size of the header that these bytes start with. If they stop sooner, it's the least that it
+// could be. If its length is malformed, it ends with the byte that shows that.
+pub spec fn Format.extent(self, bytes: [u8]) -> Int {
   opaque
 
-  require header.size == @header_size
+  claim 1 <= result <= @widest_header_size
+  claim if @length_form is :fixed { result == @header_size }
 
+  @width(bytes) + (if @is_malformed(bytes) { @length_at } else { @header_size - @length_size })
+}
+
+pub spec fn Format.is_malformed(self, bytes: [u8]) -> Bool {
+  @length_form is not :fixed and @varying().is_malformed(bytes)
+}
+
+// Whether these bytes are one whole header, whose length isn't malformed.
+pub spec fn Format.is_header(self, bytes: [u8]) -> Bool {
+  bytes.size == @extent(bytes) and not @is_malformed(bytes)
+}
+
+spec fn Format.width(self, bytes: [u8]) -> Int {
+  if @length_form is :fixed { @length_size } else { @varying().width(bytes) }
+}
+
+spec fn Format.varying(self) -> Varying {
+  Varying { form: @length_form, at: @length_at, widest: @widest }
+}
+
+// A header's byte, by the position that it would have if the length were at its narrowest.
+spec fn Format.stated_byte(self, bytes: [u8], at: Int) -> u8 {
+  byte_at(bytes, if at < @length_at { at } else { at + @width(bytes) - @length_size })
+}
+
+// The size of a header's payload. It's negative if the length is malformed, or too small to count
+// the header.
+pub spec fn Format.announced_size(self, header: [u8]) -> Int {
+  opaque
+
+  claim if result >= 0 { @is_header(header) }
+
+  if not @is_header(header) { return -1 }
+  if @length_form is not :fixed { return @varying().number(header) - @counted(@width(header)) }
   number = number_in(header[@length_at..@length_at + @length_size], @byte_order)
   length = if @flag is :in_length(place) { without_bit(number, place) } else { number }
   length - @overhead
 }
 
+// How many of the header's bytes a length of this width counts.
+spec fn Format.counted(self, width: Int) -> Int {
+  @overhead + (if @counts_itself { width - @length_size } else { 0 })
+}
+
 spec fn Format.marks_last_part(self, header: [u8]) -> Bool {
   opaque
 
-  require header.size == @header_size
+  require @length_form is not :fixed or header.size == @header_size
 
   is_set = match @flag {
     :absent => return true
     :in_length(place) =>
       has_bit(number_in(header[@length_at..@length_at + @length_size], @byte_order), place)
-    :in_byte(at, bit) => has_bit(header[at], bit)
+    :in_byte(at, bit) => has_bit(@stated_byte(header, at), bit)
   }
 
   if @flag_means is :last_part { is_set } else { not is_set }
+}
+
+// Whether this is what a header says of its frame, or none for a bad length.
+spec fn Format.says(self, header: [u8], frame: Frame?) -> Bool {
+  require header.size == @extent(header)
+
+  if frame is some(found) {
+    found.payload_size == @announced_size(header) and found.is_last == @marks_last_part(header)
+  } else {
+    @announced_size(header) < 0
+  }
 }
 
 spec fn number_in(field: [u8], order: ByteOrder) -> Int {
@@ -168,9 +221,10 @@ pub spec fn Format.carries(self, wire: [u8], payload: [u8]) -> Bool {
 spec fn Format.are_parts(self, wire: [u8], payload: [u8], is_whole: Bool) -> Bool {
   decreases wire.size
 
-  if wire.size < @header_size { return wire.size == 0 and payload.size == 0 and not is_whole }
-  header = wire[..@header_size]
-  rest = wire[@header_size..]
+  end = @extent(wire)
+  if wire.size < end { return wire.size == 0 and payload.size == 0 and not is_whole }
+  header = wire[..end]
+  rest = wire[end..]
   size = @announced_size(header)
   if not (0 <= size <= min(rest.size, payload.size) and rest[..size] == payload[..size]) {
     return false
@@ -189,7 +243,8 @@ pub spec fn Format.is_wrapping(self, wire: [u8], payload: [u8], options: WrapOpt
 }
 
 // Like `are_parts`, but each part before the last is as full as it may be, the last is what's left
-// once that fits, and all of them have the other bits of the header that was given.
+// once that fits, and each header is as short as it can be, with the other bits of the one that was
+// given.
 spec fn Format.are_full_parts(
   self,
   wire: [u8],
@@ -199,14 +254,16 @@ spec fn Format.are_full_parts(
 ) -> Bool {
   decreases wire.size
 
-  if wire.size < @header_size { return wire.size == 0 and payload.size == 0 and not is_whole }
-  header = wire[..@header_size]
-  rest = wire[@header_size..]
+  end = @extent(wire)
+  if wire.size < end { return wire.size == 0 and payload.size == 0 and not is_whole }
+  header = wire[..end]
+  rest = wire[end..]
   is_last = is_whole and payload.size <= @part_size(options)
   size = if is_last { payload.size } else { @part_size(options) }
   @announced_size(header) == size
     and @marks_last_part(header) == is_last
     and @has_other_bits(header, options.header)
+    and @is_shortest(header)
     and size <= min(rest.size, payload.size)
     and rest[..size] == payload[..size]
     and if is_last {
@@ -221,12 +278,29 @@ pub spec fn Format.part_size(self, options: WrapOptions) -> Int {
   min(Int(@max_frame_payload()), options.max_part_size)
 }
 
+// Whether this is the very header to send for a frame, with the other bits of the one that's given.
+spec fn Format.is_header_for(self, header: [u8], frame: Frame, given: [u8]) -> Bool {
+  @announced_size(header) == frame.payload_size
+    and @marks_last_part(header) == (frame.is_last or @flag is :absent)
+    and @has_other_bits(header, given)
+    and @is_shortest(header)
+}
+
+// Whether no header that announces the same payload has a narrower length.
+pub spec fn Format.is_shortest(self, header: [u8]) -> Bool {
+  opaque
+
+  every other: Stream {
+    if @announced_size(other.bytes) == @announced_size(header) { header.size <= other.bytes.size }
+  }
+}
+
 // Whether a header is the given bytes and then zeros, but for its length and its bit for parts.
 pub spec fn Format.has_other_bits(self, header: [u8], given: [u8]) -> Bool {
   opaque
 
-  header.size == @header_size and every at in 0..@header_size {
-    (header[at] & @other_bits(at)) == ((given.get(at) else 0) & @other_bits(at))
+  @is_header(header) and every at in 0..@header_size {
+    (@stated_byte(header, at) & @other_bits(at)) == (@stated_byte(given, at) & @other_bits(at))
   }
 }
 
@@ -238,8 +312,13 @@ spec fn Format.other_bits(self, at: Int) -> u8 {
 
 spec fn all_but(bit: BitInByte) -> u8 { u8(0xff - (1 << bit)) }
 
+// Whether these bytes, filled out with zeros, are a header.
+spec fn Format.starts_header(self, given: [u8]) -> Bool {
+  not @is_malformed(given) and given.size <= @extent(given)
+}
+
 pub spec fn Format.cannot_wrap(self, payload: [u8], options: WrapOptions) -> Bool {
-  options.header.size > @header_size
+  not @starts_header(options.header)
     or (@flag is :absent
       and (payload.size > @max_frame_payload() or payload.size > options.max_part_size))
 }
@@ -247,8 +326,8 @@ pub spec fn Format.cannot_wrap(self, payload: [u8], options: WrapOptions) -> Boo
 // Whether this is the right error for a message that can't be wrapped with these options.
 pub spec fn Format.explains(self, error: WrapError, options: WrapOptions) -> Bool {
   match error {
-    :malformed_length => @length_form is not :fixed and @measure_length(options.header).is_malformed
-    :header_too_long => options.header.size > @header_size
-    :payload_too_long(most) => options.header.size <= @header_size and most == @part_size(options)
+    :malformed_length => @is_malformed(options.header)
+    :header_too_long => not @is_malformed(options.header) and not @starts_header(options.header)
+    :payload_too_long(most) => @starts_header(options.header) and most == @part_size(options)
   }
 }

@@ -3,7 +3,8 @@
 import ./framing {
   Decoder, Event, Format, Layout, MoreBit, Outcome, WrapOptions, comes_with, has_no_event,
   header_is_read, message_is_read, outcome, outcome_if_any, outcomes, read_stream, reads_join,
-  reports, unfinished_message_is_awaited,
+  reports, is_cut_short, frame_is_carried, too_few_bytes_are_cut_short,
+  unfinished_message_is_awaited,
 }
 
 // All that a caller can see of a decoder after it has read some chunks.
@@ -17,7 +18,7 @@ pub spec fn Received.outcomes(self) -> [Outcome] {
 // sizes, as far as the stream goes, and one more has whatever is left.
 pub fn receive(format: Format, limit: Size, stream: [u8], chunk_sizes: [Size]) -> Received {
   claim result.outcomes() == read_stream(format, limit, stream)
-  claim result.buffered <= limit + format.header_size
+  claim result.buffered <= limit + format.widest_header_size
 
   var decoder = Decoder(format, limit), events = List<Event>(), at = 0
   for size in chunk_sizes {
@@ -174,31 +175,34 @@ pub fn feed_to_message_end(edit decoder: Decoder, bytes: [u8], buffer_size: Buff
 
     if not is_partway { break }
     count = Int(min(decoder.needed(), u64(min(buffer_size, bytes.size - at))))
-    prove every sooner in at..at + count {
-      is_cut_short((old decoder).future(bytes[..sooner]))
-    } by {
+    spec before = decoder
+    (used, event) = decoder.feed_until_event(bytes[at..at + count])
+    prove every sooner in at..at + used { is_cut_short((old decoder).future(bytes[..sooner])) } by {
       prove bytes[..sooner] == bytes[..at] + bytes[at..sooner]
-      prove is_cut_short(decoder.future(bytes[at..sooner]))
+      too_few_bytes_are_cut_short(before, bytes[at..at + used], sooner - at)
     }
 
-    events = decoder.feed(bytes[at..at + count])
-    spec so_far = so_far + outcomes(events)
-    at += count
+    proof reads_join(
+      old decoder,
+      before,
+      decoder,
+      bytes[..at + used],
+      at,
+      so_far,
+      outcome_if_any(event),
+    )
+    spec so_far = so_far + outcome_if_any(event)
+    at += used
   }
 
   at
 }
 
-// Whether a stream with these outcomes stops partway through a message, with no bad length.
-spec fn is_cut_short(all: [Outcome]) -> Bool {
-  all.last() is some(:end(needed, false)) and needed > 0
-}
-
 // From a layout alone: a whole message that a peer framed as the layout says is reported rightly.
 pub fn receive_frame(layout: Layout, limit: Size, frame: [u8], chunk_sizes: [Size]) -> Received {
-  spec header = frame.first_items(layout.header_end())
+  spec header = frame.first_items(layout.extent(frame))
   spec payload = frame[header.size..]
-  proved require header.size == layout.header_end()
+  proved require header.size == layout.extent(frame)
   proved require layout.announced_size(header) == payload.size and layout.marks_last_part(header)
 
   claim fails == (layout.problem() is not none)
@@ -209,6 +213,7 @@ pub fn receive_frame(layout: Layout, limit: Size, frame: [u8], chunk_sizes: [Siz
   }
 
   format = Format(layout)
+  proof frame_is_carried(format, layout, frame)
   proof message_is_read(format, limit, frame, payload, [])
   receive(format, limit, frame, chunk_sizes)
 }
@@ -217,10 +222,10 @@ pub fn receive_frame(layout: Layout, limit: Size, frame: [u8], chunk_sizes: [Siz
 pub fn send_frame(layout: Layout, payload: [u8]) -> List<u8> {
   proved require layout.problem() is none and payload.size <= layout.max_payload()
 
-  spec end = layout.header_end()
-  claim succeeds and result.size == end + payload.size and result[end..] == payload
-  claim succeeds and layout.announced_size(result[..end]) == payload.size
-  claim succeeds and layout.marks_last_part(result[..end])
+  claim succeeds and result.size == layout.extent(result) + payload.size
+  claim succeeds and result[layout.extent(result)..] == payload
+  claim succeeds and layout.announced_size(result[..layout.extent(result)]) == payload.size
+  claim succeeds and layout.marks_last_part(result[..layout.extent(result)])
 
   Format(layout).wrap(payload)
 }

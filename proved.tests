@@ -1,4 +1,4 @@
-import ./tests/protocols { tds }
+import ./tests/protocols { tds, trailing_flags }
 
 test "a caller who feeds what's needed is stopped at the end of a skipped message" {
   var decoder = Decoder(tds(), 1)
@@ -17,6 +17,16 @@ test "a caller who feeds what's needed is stopped by a bad length in a skipped m
   // The second part's length is 7, which can't count its header.
   rest = concat(["ab", [1, 1, 0, 7, 0, 0, 0, 0], "later"])
   used = feed_to_message_end(edit decoder, rest, buffer_size: each(1, 3, 100))
+  expect rest[used..] == "later"
+  expect decoder.finish() fails :bad_length
+}
+
+test "a caller who feeds what's needed is stopped by a malformed length, ahead of its header's end" {
+  var decoder = Decoder(trailing_flags(), 1)
+  expect decoder.feed([2, 1]) is [:too_large(_)]
+
+  rest = concat(["ab", [0x80, 0x80], "later"])
+  used = feed_to_message_end(edit decoder, rest, buffer_size: each(1, 2, 100))
   expect rest[used..] == "later"
   expect decoder.finish() fails :bad_length
 }

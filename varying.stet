@@ -9,6 +9,10 @@ data Span { width: Width, is_malformed: Bool }
 
 // Measures the length of the header that starts with these bytes, filled out with zeros.
 fn Format.measure_length(self, bytes: [u8]) -> Span {
+  proved require @length_form is not :fixed
+
+  claim result.width == @width(bytes) and result.is_malformed == @is_malformed(bytes)
+
   if @length_form is :base_128 {
     measure_base_128(bytes, @length_at, @widest)
   } else {
@@ -17,20 +21,35 @@ fn Format.measure_length(self, bytes: [u8]) -> Span {
 }
 
 fn Format.measure_varying_header(self, bytes: [u8]) -> Size {
+  proved require @length_form is not :fixed
+
+  claim result == @extent(bytes)
+
   length = @measure_length(bytes)
   length.width + (if length.is_malformed { @length_at } else { @header_size - 1 })
 }
 
 fn Format.next_varying_stop(self, bytes: [u8]) -> Size {
+  proved require @length_form is not :fixed and not @is_malformed(bytes)
+
+  claim result == @stop(bytes)
+
   width = @measure_length(bytes).width
   if bytes.size < @length_at + width { @length_at + width } else { @header_size + width - 1 }
 }
 
 fn Format.read_varying_header(self, header: [u8]) -> Frame? {
+  proved require @length_form is not :fixed and header.size == @extent(header)
+
+  claim @says(header, result)
+
+  proof unfold @extent(header)
+  proof unfold @announced_size(header)
   Span { width, is_malformed } = @measure_length(header)
   if is_malformed { return none }
 
   field = header[@length_at..@length_at + width]
+  proof base_128_is_local(header, @length_at, field, 0, width)
   length = if @length_form is :base_128 { read_base_128(field) } else { read_short_or_long(field) }
   is_set = @flag is :in_byte(at, bit) and ((header[@moved(at, width)] >> bit) & 1) == 1
   @frame_for(length, @overhead_at(width), is_set)
@@ -39,6 +58,12 @@ fn Format.read_varying_header(self, header: [u8]) -> Frame? {
 // Appends the given header bytes, filled out with zeros, with this frame's length and bit in place
 // of their own.
 fn Format.append_varying_header(self, edit wire: List<u8>, given: [u8], frame: Frame) {
+  proved require @length_form is not :fixed and @starts_header(given)
+  proved require frame.payload_size <= @max_frame_payload()
+
+  claim (old wire).is_prefix_of(wire) and @is_header_for(wire[old wire.size..], frame, given)
+
+  proof unfold @extent(given)
   width = @narrowest_width(frame.payload_size)
   given_length_end = @length_at + @measure_length(given).width
 
@@ -47,11 +72,27 @@ fn Format.append_varying_header(self, edit wire: List<u8>, given: [u8], frame: F
   wire.grow_to(start + @length_at + width, 0)
   wire.extend(given[min(given_length_end, given.size)..])
   wire.grow_to(start + @header_size + width - 1, 0)
+  spec blank = wire[start..]
+  prove every at in 0..@header_size {
+    at == @length_at or blank[@moved(at, width)] == @stated_byte(given, at)
+  }
+
   @write_varying_header(edit wire[start..], width, frame)
+  proof narrowest_is_shortest(self, wire[start..])
 }
 
 // Sets the length and the bit for continued parts in a header that has room for this width.
 fn Format.write_varying_header(self, edit header: [u8], width: Width, frame: Frame) {
+  proved require @length_form is not :fixed and width <= @widest
+  proved require header.size == @header_size + width - 1 and frame.payload_size <= @room(width)
+
+  claim @width(header) == width and @announced_size(header) == frame.payload_size
+  claim @marks_last_part(header) == (frame.is_last or @flag is :absent)
+  claim every at in 0..@header_size {
+    (@stated_byte(header, at) & @other_bits(at))
+      == ((old header)[@moved(at, width)] & @other_bits(at))
+  }
+
   if @flag is :in_byte(at, bit) {
     edit byte = header[@moved(at, width)]
     byte = set_bit(byte, bit, frame.is_last == (@flag_means is :last_part))
@@ -64,11 +105,22 @@ fn Format.write_varying_header(self, edit header: [u8], width: Width, frame: Fra
   } else {
     write_short_or_long(edit field, number)
   }
+
+  proof field_is_read(@varying(), header, width, Int(number))
+  proof unfold @extent(header)
+  proof unfold @announced_size(header)
 }
 
 // The narrowest width at which the length can count this much payload.
 fn Format.narrowest_width(self, payload_size: u64) -> Width {
+  proved require @length_form is not :fixed and payload_size <= @max_frame_payload()
+
+  claim result <= @widest and payload_size <= @room(result)
+  claim every narrower in 1..result { payload_size > @room(narrower) }
+
   for width in 1..@widest {
+    invariant every narrower in 1..width { payload_size > @room(narrower) }
+
     most = max_length(@length_form, width, @flag)
     if @overhead_at(width) <= most and payload_size <= most - @overhead_at(width) { return width }
   }
@@ -89,7 +141,13 @@ fn Format.moved(self, at: Size, width: Width) -> Int {
 // Measures the length at this position. Bytes that are missing count as zeros, which end a length
 // as soon as it can end.
 fn measure_base_128(bytes: [u8], at: Size, widest: Width) -> Span {
+  spec length = Varying { form: :base_128, at, widest }
+  claim result.width == length.width(bytes) and result.is_malformed == length.is_malformed(bytes)
+
+  proof base_128_fits(bytes, at, base_128_width(bytes, at, widest))
   for width in 1..widest {
+    invariant width <= base_128_width(bytes, at, widest)
+
     if (bytes.get(at + width - 1) else 0) < 0x80 { return Span { width, is_malformed: false } }
   }
 
@@ -99,21 +157,42 @@ fn measure_base_128(bytes: [u8], at: Size, widest: Width) -> Span {
 }
 
 fn read_base_128(field: [u8]) -> u64 {
+  proved require base_128_number(field, 0, field.size) <= u64.max_value()
+
+  claim result == base_128_number(field, 0, field.size)
+
   var number: u64 = 0
-  for byte in reverse field { number = (number <<% 7) | u64(byte & 0x7f) }
+  for at, byte in reverse field {
+    invariant number == base_128_number(field, at, field.size - at)
+
+    proof higher_bytes_are_less(field, 0, at, field.size)
+    number = 128 * number + u64(byte % 128)
+  }
+
   number
 }
 
 fn write_base_128(edit field: [u8], number: u64) {
-  var rest = number
+  proved require 1 <= field.size <= 10 and number < 1 << (7 * field.size)
+
+  claim spells(:base_128, field, Int(number))
+
   for at in 0..field.size {
-    field[at] = u8(rest % 128) + (if at < field.size - 1 { 0x80 } else { 0 })
-    rest /= 128
+    invariant every done in 0..at {
+      field[done] == (number >> (7 * done)) % 128 + (if done < field.size - 1 { 128 } else { 0 })
+    }
+
+    field[at] = u8((number >> (7 * at)) % 128) + (if at < field.size - 1 { 0x80 } else { 0 })
   }
+
+  proof digits_add_up(field, number, 0)
 }
 
 // The first byte alone says how wide this form is, and whether it's malformed.
 fn measure_short_or_long(bytes: [u8], at: Size, widest: Width) -> Span {
+  spec length = Varying { form: :short_or_long, at, widest }
+  claim result.width == length.width(bytes) and result.is_malformed == length.is_malformed(bytes)
+
   first = bytes.get(at) else 0
   if first < 0x80 { return Span { width: 1, is_malformed: false } }
 
@@ -131,6 +210,8 @@ fn read_short_or_long(field: [u8]) -> u64 {
 
 fn write_short_or_long(edit field: [u8], number: u64) {
   require 1 <= field.size <= 9, number <= max_length(:short_or_long, field.size, :absent)
+
+  claim spells(:short_or_long, field, Int(number))
 
   if field.size == 1 {
     field[0] = u8(number)

@@ -103,8 +103,7 @@ inline fn Format.append_frame(
   payload: [u8],
   is_last: Bool,
 ) {
-  proved require @length_form is :fixed or not @measure_length(options.header).is_malformed
-  proved require options.header.size <= @measure_header(options.header)
+  proved require @starts_header(options.header)
   require payload.size <= @max_frame_payload()
   require is_last or @flag is not :absent
   proved require if is_last {
@@ -127,5 +126,8 @@ inline fn Format.append_frame(
     @append_varying_header(edit wire, options.header, frame)
   }
 
+  spec header = wire[old wire.size..]
+  prove @is_header_for(header, frame, options.header)
   wire.extend(payload)
+  proof extent_is_kept(self, header, wire[old wire.size..])
 }

@@ -5,9 +5,12 @@ part of framing
 spec fn Format.is_made_from(self, layout: Layout) -> Bool {
   @header_size == layout.header_end()
     and @length_at == layout.length_at
-    and @length_size == layout.length_size
+    and @length_form == layout.length_form
+    and @length_size == layout.stated_width()
+    and @widest == layout.length_size
     and @byte_order == layout.byte_order
-    and @overhead == layout.counted_header_bytes()
+    and @overhead == layout.counted_header_bytes(0)
+    and @counts_itself == (layout.counts is :from_length | :whole_frame)
     and if layout.more_bit is some(more) {
       more.bit < 8 and @flag_means == more.means and match @flag {
         :absent => false
@@ -34,22 +37,25 @@ proof fn layout_is_followed(format: Format, layout: Layout) {
 
   claim format.follows(layout)
 
-  prove every header: Stream {
-    if header.bytes.size == format.header_size { format.reads_as(layout, header.bytes) }
-  } by {
-    header_is_read_alike(format, layout, header.bytes)
+  prove every stream: Stream { format.reads_as(layout, stream.bytes) } by {
+    header_is_read_alike(format, layout, stream.bytes)
   }
 }
 
 proof fn header_is_read_alike(format: Format, layout: Layout, header: [u8]) {
-  require format.is_made_from(layout), header.size == format.header_size
+  require format.is_made_from(layout)
 
   claim format.reads_as(layout, header)
 
-  leading_bytes_agree(layout, header, layout.length_size)
+  unfold format.extent(header)
+  unfold format.announced_size(header)
+  if format.length_form is :fixed and header.size == format.header_size {
+    leading_bytes_agree(layout, header, layout.length_size)
+  }
 }
 
 proof fn leading_bytes_agree(layout: Layout, header: [u8], count: Int) {
+  require layout.length_form is :fixed
   require 0 <= count <= layout.length_size <= 8, layout.length_end() <= header.size
   require if layout.more_bit is some(more) { more.bit < 8 }
   decreases count
@@ -89,6 +95,7 @@ proof fn leading_bytes_agree(layout: Layout, header: [u8], count: Int) {
 }
 
 spec fn leading_number(layout: Layout, header: [u8], count: Int) -> Int {
+  require layout.length_form is :fixed
   require 0 <= count <= layout.length_size, layout.length_end() <= header.size
 
   match layout.byte_order {

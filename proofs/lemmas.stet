@@ -19,8 +19,9 @@ proof fn parts_join(
   claim format.are_full_parts(wire, payload, options, is_whole)
 
   if wire_cut > 0 {
+    extent_is_kept(format, wire[..wire_cut], wire)
     size = format.part_size(options)
-    end = format.header_size + size
+    end = format.extent(wire) + size
     parts_join(
       format,
       wire[end..],
@@ -41,7 +42,7 @@ proof fn wrapping_carries(format: Format, wire: [u8], payload: [u8], options: Wr
 
   size = format.part_size(options)
   if payload.size > size {
-    wrapping_carries(format, wire[format.header_size + size..], payload[size..], options)
+    wrapping_carries(format, wire[format.extent(wire) + size..], payload[size..], options)
   }
 }
 
@@ -65,9 +66,10 @@ proof fn rest_is_read(
     all == after
   }
 
-  header = wire[..format.header_size]
+  extent_is_kept(format, wire, wire + later)
+  header = wire[..format.extent(wire)]
   size = format.announced_size(header)
-  end = format.header_size + size
+  end = format.extent(wire) + size
   if not format.marks_last_part(header) {
     rest_is_read(format, limit, :dropped, wire[end..], payload[size..], later)
     rest_is_read(
@@ -98,8 +100,9 @@ proof fn rest_has_header(
   claim all.size > 0 and comes_with(format, all[0], options.header)
 
   size = format.part_size(options)
-  end = format.header_size + size
-  prove (wire + later)[..format.header_size] == wire[..format.header_size]
+  end = format.extent(wire) + size
+  extent_is_kept(format, wire, wire + later)
+  prove (wire + later)[..format.extent(wire)] == wire[..format.extent(wire)]
   if payload.size > size {
     joined = extended(extended(so_far, []), payload[..size])
     rest_has_header(format, limit, joined, wire[end..], payload[size..], options, later)
@@ -122,9 +125,11 @@ proof fn rest_is_awaited(
   claim awaits(all, wire.size - arrived, arrived == 0 and so_far is :nothing)
   claim if extended(so_far, payload) is :joined(whole) and whole.size <= limit { has_no_event(all) }
 
-  header = wire[..format.header_size]
+  extent_is_kept(format, wire[..format.extent(wire)], wire)
+  extent_is_kept(format, wire[..arrived], wire)
+  header = wire[..format.extent(wire)]
   size = format.announced_size(header)
-  end = format.header_size + size
+  end = format.extent(wire) + size
   if arrived >= end {
     rest_is_awaited(format, limit, :dropped, wire[end..], payload[size..], arrived - end)
     rest_is_awaited(
