@@ -49,6 +49,37 @@ pub proof fn unfinished_message_is_awaited(
   rest_is_awaited(format, limit, :nothing, wire, payload, arrived)
 }
 
+// Partway through a header, what's needed is the fewest bytes that could complete it: none of these
+// is shorter, and that many zeros do. So a length isn't found malformed later than it could be.
+pub proof fn fewest_bytes_are_needed(format: Format, limit: Size, start: [u8], header: [u8]) {
+  require start.size < format.extent(start)
+
+  spec needed = format.extent(start) - start.size
+  claim read_stream(format, limit, start) == [Outcome.end(needed, start.size == 0)]
+  claim if start.is_prefix_of(header) and format.is_header(header) {
+    needed <= header.size - start.size
+  }
+
+  claim format.is_header(start + repeated_byte(0, needed))
+
+  if start.is_prefix_of(header) { extent_is_kept(format, start, header) }
+  extent_is_kept(format, start, start)
+  zeros_change_nothing(format, start, needed)
+}
+
+// Nor is it found malformed too soon. No bytes that follow could have mended it.
+pub proof fn malformed_length_is_final(format: Format, limit: Size, start: [u8], later: [u8]) {
+  require format.is_malformed(start)
+
+  claim format.is_malformed(start + later)
+  claim format.extent(start) <= start.size
+    and read_stream(format, limit, start + later)
+      == [Outcome.bad_length(start[..format.extent(start)]), :end(0, false)]
+
+  extent_is_kept(format, start, start + later)
+  extent_is_kept(format, start[..format.extent(start)], start)
+}
+
 // A stream that's cut short stays so until the last of the bytes that are needed, unless an earlier
 // one gives an event.
 pub proof fn too_few_bytes_are_cut_short(decoder: Decoder, bytes: [u8], arrived: Int) {

@@ -1,9 +1,10 @@
 // Laws about several calls, each stated on a function that makes them. This file has no
 // "pub module" line, so the package's users can't import it.
+import leb128
 import ./framing {
-  Decoder, Event, Format, Layout, MoreBit, Outcome, WrapOptions, comes_with, has_no_event,
-  header_is_read, message_is_read, outcome, outcome_if_any, outcomes, read_stream, reads_join,
-  reports, is_cut_short, frame_is_carried, too_few_bytes_are_cut_short,
+  Decoder, Event, Format, Layout, MoreBit, Outcome, WrapOptions, base_128_number, comes_with,
+  has_no_event, header_is_read, message_is_read, outcome, outcome_if_any, outcomes, read_stream,
+  reads_join, reports, is_cut_short, frame_is_carried, too_few_bytes_are_cut_short,
   unfinished_message_is_awaited,
 }
 
@@ -230,6 +231,16 @@ pub fn send_frame(layout: Layout, payload: [u8]) -> List<u8> {
   Format(layout).wrap(payload)
 }
 
+// No header that the layout allows for this payload is shorter than the one that's sent.
+pub fn send_shortest(layout: Layout, payload: [u8], other: [u8]) -> List<u8> {
+  proved require layout.problem() is none and payload.size <= layout.max_payload()
+  proved require other.size == layout.extent(other) and layout.announced_size(other) == payload.size
+
+  claim succeeds and result.size <= other.size + payload.size
+
+  Format(layout).wrap(payload)
+}
+
 // The README's layouts mean what their protocols say, for every header. These would fail if
 // layout_meaning.stet and the code shared a misreading.
 pub proof fn postgres_is_described(header: [u8; 5]) {
@@ -261,4 +272,60 @@ pub proof fn onc_rpc_is_described(header: [u8; 4]) {
   claim layout.problem() is none and layout.header_end() == 4
   claim layout.announced_size(header) == big_endian(header) % (1 << 31)
   claim layout.marks_last_part(header) == (header[0] >= 0x80)
+}
+
+// These three are given bytes that start with a header, since its size depends on them. std's
+// leb128 says where a varint ends, independently of this package.
+pub proof fn mqtt_is_described(bytes: [u8; 5]) {
+  spec layout = Layout { length_at: 1, length_form: :base_128, length_size: 4 }
+  claim layout.problem() is none and layout.max_payload() == 268_435_455
+  claim layout.is_malformed(bytes) == every byte in bytes[1..] { byte >= 128 }
+  claim if not layout.is_malformed(bytes) {
+    end = layout.extent(bytes)
+    end == 1 + leb128.end(bytes[1..], 0)
+      and layout.announced_size(bytes[..end]) == leb128.first(bytes[1..])
+  }
+}
+
+pub proof fn protobuf_is_described(bytes: [u8; 10]) {
+  spec layout = Layout { length_form: :base_128, length_size: 10 }
+  claim layout.problem() is none and layout.max_payload() == (1 << 64) - 1
+  claim layout.is_malformed(bytes) == (leb128.end(bytes, 0) == 0)
+  claim if not layout.is_malformed(bytes) {
+    end = layout.extent(bytes)
+    end == leb128.end(bytes, 0) and layout.announced_size(bytes[..end]) == varint(bytes, end)
+  } by {
+    varint_splits(bytes, 0, layout.extent(bytes))
+  }
+}
+
+// Protobuf's formula for the number in a varint's first `size` bytes.
+spec fn varint(bytes: [u8], size: Int) -> Int {
+  if not (1 <= size <= bytes.size) { return 0 }
+  varint(bytes, size - 1) + bytes[size - 1] % 128 * (1 << (7 * (size - 1)))
+}
+
+proof fn varint_splits(bytes: [u8], at: Int, size: Int) {
+  require 0 <= at <= size <= bytes.size <= 10
+  decreases size - at
+
+  claim varint(bytes, size)
+    == varint(bytes, at) + (1 << (7 * at)) * base_128_number(bytes[..size], at, size - at)
+
+  if at < size { varint_splits(bytes, at + 1, size) }
+  cases at
+}
+
+pub proof fn ldap_is_described(bytes: [u8; 6]) {
+  spec layout = Layout { length_at: 1, length_form: :short_or_long, length_size: 5 }
+  claim layout.problem() is none and layout.max_payload() == (1 << 32) - 1
+  claim layout.is_malformed(bytes) == (bytes[1] == 0x80 or bytes[1] > 0x84)
+  claim if bytes[1] < 0x80 {
+    layout.extent(bytes) == 2 and layout.announced_size(bytes[..2]) == bytes[1]
+  }
+
+  claim if 0x81 <= bytes[1] <= 0x84 {
+    end = 2 + bytes[1] % 128
+    layout.extent(bytes) == end and layout.announced_size(bytes[..end]) == big_endian(bytes[2..end])
+  }
 }

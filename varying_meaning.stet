@@ -51,7 +51,7 @@ spec fn base_128_width(bytes: [u8], at: Int, widest: Int) -> Int {
   1 + base_128_width(bytes, at + 1, widest - 1)
 }
 
-spec fn base_128_number(bytes: [u8], at: Int, width: Int) -> Int {
+pub spec fn base_128_number(bytes: [u8], at: Int, width: Int) -> Int {
   decreases width
 
   claim result >= 0

@@ -79,6 +79,24 @@ proof fn extent_is_kept(format: Format, bytes: [u8], longer: [u8]) {
   if format.length_form is not :fixed { length_is_kept(format.varying(), bytes, longer) }
 }
 
+proof fn zeros_change_nothing(format: Format, bytes: [u8], count: Int) {
+  require count >= 0
+
+  spec filled = bytes + repeated_byte(0, count)
+  claim format.extent(filled) == format.extent(bytes)
+  claim format.is_malformed(filled) == format.is_malformed(bytes)
+
+  unfold format.extent(bytes)
+  unfold format.extent(filled)
+  if format.length_form is :base_128 {
+    last = format.length_at + format.width(bytes) - 1
+    filled_last = format.length_at + format.width(filled) - 1
+    prove byte_at(bytes, last) == byte_at(filled, last)
+    prove byte_at(bytes, filled_last) == byte_at(filled, filled_last)
+    base_128_is_local(bytes, format.length_at, filled, format.length_at, format.width(bytes))
+  }
+}
+
 // No header announces more than its length's width can say.
 proof fn announced_size_fits(format: Format, header: [u8]) {
   require format.length_form is not :fixed, format.announced_size(header) >= 0
