@@ -227,7 +227,6 @@ inline fn Format.next_stop(self, bytes: [u8]) -> Size {
 
   claim result == @stop(bytes) and bytes.size < result <= @extent(bytes)
 
-  proof extent_is_kept(self, bytes, bytes)
   if @length_form is :fixed { @header_size } else { @next_varying_stop(bytes) }
 }
 

@@ -63,7 +63,6 @@ pub proof fn fewest_bytes_are_needed(format: Format, limit: Size, start: [u8], h
   claim format.is_header(start + repeated_byte(0, needed))
 
   if start.is_prefix_of(header) { extent_is_kept(format, start, header) }
-  extent_is_kept(format, start, start)
   zeros_change_nothing(format, start, needed)
 }
 
@@ -105,8 +104,6 @@ pub proof fn frame_is_carried(format: Format, layout: Layout, frame: [u8]) {
 
   claim format.carries(frame, frame[end..])
 
-  prove format.reads_as(layout, Stream { bytes: frame }.bytes)
-  prove format.reads_as(layout, Stream { bytes: frame[..end] }.bytes)
   extent_is_kept(format, frame[..end], frame)
 }
 

@@ -313,7 +313,6 @@ proof fn varint_splits(bytes: [u8], at: Int, size: Int) {
     == varint(bytes, at) + (1 << (7 * at)) * base_128_number(bytes[..size], at, size - at)
 
   if at < size { varint_splits(bytes, at + 1, size) }
-  cases at
 }
 
 pub proof fn ldap_is_described(bytes: [u8; 6]) {

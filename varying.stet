@@ -43,8 +43,6 @@ fn Format.read_varying_header(self, header: [u8]) -> Frame? {
 
   claim @says(header, result)
 
-  proof unfold @extent(header)
-  proof unfold @announced_size(header)
   Span { width, is_malformed } = @measure_length(header)
   if is_malformed { return none }
 
@@ -63,7 +61,6 @@ fn Format.append_varying_header(self, edit wire: List<u8>, given: [u8], frame: F
 
   claim (old wire).is_prefix_of(wire) and @is_header_for(wire[old wire.size..], frame, given)
 
-  proof unfold @extent(given)
   width = @narrowest_width(frame.payload_size)
   given_length_end = @length_at + @measure_length(given).width
 
@@ -72,10 +69,6 @@ fn Format.append_varying_header(self, edit wire: List<u8>, given: [u8], frame: F
   wire.grow_to(start + @length_at + width, 0)
   wire.extend(given[min(given_length_end, given.size)..])
   wire.grow_to(start + @header_size + width - 1, 0)
-  spec blank = wire[start..]
-  prove every at in 0..@header_size {
-    at == @length_at or blank[@moved(at, width)] == @stated_byte(given, at)
-  }
 
   @write_varying_header(edit wire[start..], width, frame)
   proof narrowest_is_shortest(self, wire[start..])
@@ -108,7 +101,6 @@ fn Format.write_varying_header(self, edit header: [u8], width: Width, frame: Fra
 
   proof field_is_read(@varying(), header, width, Int(number))
   proof unfold @extent(header)
-  proof unfold @announced_size(header)
 }
 
 // The narrowest width at which the length can count this much payload.
@@ -146,8 +138,6 @@ fn measure_base_128(bytes: [u8], at: Size, widest: Width) -> Span {
 
   proof base_128_fits(bytes, at, base_128_width(bytes, at, widest))
   for width in 1..widest {
-    invariant width <= base_128_width(bytes, at, widest)
-
     if (bytes.get(at + width - 1) else 0) < 0x80 { return Span { width, is_malformed: false } }
   }
 
@@ -178,10 +168,6 @@ fn write_base_128(edit field: [u8], number: u64) {
   claim spells(:base_128, field, Int(number))
 
   for at in 0..field.size {
-    invariant every done in 0..at {
-      field[done] == (number >> (7 * done)) % 128 + (if done < field.size - 1 { 128 } else { 0 })
-    }
-
     field[at] = u8((number >> (7 * at)) % 128) + (if at < field.size - 1 { 0x80 } else { 0 })
   }
 

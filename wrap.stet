@@ -127,7 +127,6 @@ inline fn Format.append_frame(
   }
 
   spec header = wire[old wire.size..]
-  prove @is_header_for(header, frame, options.header)
   wire.extend(payload)
   proof extent_is_kept(self, header, wire[old wire.size..])
 }

@@ -47,8 +47,6 @@ proof fn header_is_read_alike(format: Format, layout: Layout, header: [u8]) {
 
   claim format.reads_as(layout, header)
 
-  unfold format.extent(header)
-  unfold format.announced_size(header)
   if format.length_form is :fixed and header.size == format.header_size {
     leading_bytes_agree(layout, header, layout.length_size)
   }

@@ -102,7 +102,6 @@ proof fn rest_has_header(
   size = format.part_size(options)
   end = format.extent(wire) + size
   extent_is_kept(format, wire, wire + later)
-  prove (wire + later)[..format.extent(wire)] == wire[..format.extent(wire)]
   if payload.size > size {
     joined = extended(extended(so_far, []), payload[..size])
     rest_has_header(format, limit, joined, wire[end..], payload[size..], options, later)
@@ -125,7 +124,6 @@ proof fn rest_is_awaited(
   claim awaits(all, wire.size - arrived, arrived == 0 and so_far is :nothing)
   claim if extended(so_far, payload) is :joined(whole) and whole.size <= limit { has_no_event(all) }
 
-  extent_is_kept(format, wire[..format.extent(wire)], wire)
   extent_is_kept(format, wire[..arrived], wire)
   header = wire[..format.extent(wire)]
   size = format.announced_size(header)

@@ -8,9 +8,6 @@ proof fn base_128_fits(bytes: [u8], at: Int, width: Int) {
   spec number = base_128_number(bytes, at, width)
   claim number < 1 << (7 * width)
   claim (number > (1 << 64) - 1) == (width == 10 and byte_at(bytes, at + 9) % 128 > 1)
-
-  unfold base_128_number(bytes, at, width) 11
-  cases width
 }
 
 proof fn base_128_is_local(bytes: [u8], at: Int, other: [u8], other_at: Int, width: Int) {
@@ -20,13 +17,6 @@ proof fn base_128_is_local(bytes: [u8], at: Int, other: [u8], other_at: Int, wid
   claim base_128_number(bytes, at, width) == base_128_number(other, other_at, width)
 
   if width > 0 {
-    prove every i in 0..width - 1 {
-      byte_at(bytes, at + 1 + i) == byte_at(other, other_at + 1 + i)
-    } by {
-      prove byte_at(bytes, at + (i + 1)) == byte_at(other, other_at + (i + 1))
-    }
-
-    prove byte_at(bytes, at + 0) == byte_at(other, other_at + 0)
     base_128_is_local(bytes, at + 1, other, other_at + 1, width - 1)
   }
 }
@@ -45,12 +35,7 @@ proof fn length_is_kept(length: Varying, bytes: [u8], longer: [u8]) {
 
   if length.form is :base_128 {
     last = length.at + length.width(bytes) - 1
-    longer_last = length.at + length.width(longer) - 1
     prove byte_at(bytes, last) == if last < bytes.size { byte_at(longer, last) } else { 0 }
-    prove byte_at(bytes, longer_last)
-      == if longer_last < bytes.size { byte_at(longer, longer_last) } else { 0 }
-    base_128_fits(bytes, length.at, length.width(bytes))
-    base_128_fits(longer, length.at, length.width(longer))
   }
 }
 
@@ -74,8 +59,6 @@ proof fn extent_is_kept(format: Format, bytes: [u8], longer: [u8]) {
 
   claim format.is_malformed(longer) or format.extent(bytes) <= format.extent(longer)
 
-  unfold format.extent(bytes)
-  unfold format.extent(longer)
   if format.length_form is not :fixed { length_is_kept(format.varying(), bytes, longer) }
 }
 
@@ -85,16 +68,6 @@ proof fn zeros_change_nothing(format: Format, bytes: [u8], count: Int) {
   spec filled = bytes + repeated_byte(0, count)
   claim format.extent(filled) == format.extent(bytes)
   claim format.is_malformed(filled) == format.is_malformed(bytes)
-
-  unfold format.extent(bytes)
-  unfold format.extent(filled)
-  if format.length_form is :base_128 {
-    last = format.length_at + format.width(bytes) - 1
-    filled_last = format.length_at + format.width(filled) - 1
-    prove byte_at(bytes, last) == byte_at(filled, last)
-    prove byte_at(bytes, filled_last) == byte_at(filled, filled_last)
-    base_128_is_local(bytes, format.length_at, filled, format.length_at, format.width(bytes))
-  }
 }
 
 // No header announces more than its length's width can say.
@@ -104,11 +77,6 @@ proof fn announced_size_fits(format: Format, header: [u8]) {
   spec width = format.width(header)
   claim header.size == format.header_size + width - 1
   claim format.announced_size(header) <= format.room(width)
-
-  unfold format.announced_size(header)
-  unfold format.extent(header)
-  if format.length_form is :base_128 { base_128_fits(header, format.length_at, width) }
-  cases width
 }
 
 // The most payload that a length of this width can count.
@@ -122,7 +90,6 @@ proof fn narrowest_is_shortest(format: Format, header: [u8]) {
 
   claim format.is_shortest(header)
 
-  announced_size_fits(format, header)
   prove every other: Stream {
     if format.announced_size(other.bytes) == format.announced_size(header) {
       header.size <= other.bytes.size
@@ -149,9 +116,6 @@ proof fn digits_add_up(field: [u8], number: u64, at: Int) {
   claim base_128_number(field, at, field.size - at) == number >> (7 * at)
 
   if at + 1 < field.size { digits_add_up(field, number, at + 1) }
-  prove field[at] % 128 == (number >> (7 * at)) % 128
-  unfold base_128_number(field, at, field.size - at) 2
-  cases at
 }
 
 // Whether these bytes are a whole length that says this number.
@@ -176,11 +140,5 @@ proof fn field_is_read(length: Varying, header: [u8], width: Int, number: Int) {
   claim length.number(header) == number
 
   field = header[length.at..length.at + width]
-  if length.form is :base_128 {
-    base_128_is_local(header, length.at, field, 0, width)
-    prove byte_at(header, length.at + width - 1) == field[width - 1]
-    prove if length.width(header) <= width {
-      byte_at(header, length.at + length.width(header) - 1) == field[length.width(header) - 1]
-    }
-  }
+  if length.form is :base_128 { base_128_is_local(header, length.at, field, 0, width) }
 }
