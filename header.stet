@@ -267,7 +267,7 @@ fn Format.frame_for(self, length: u64, overhead: u64, is_set: Bool) -> Frame? {
 // Sets a fixed length and the bit for continued parts in a header, and leaves the rest of it alone.
 fn Format.write_fixed_header(self, edit header: [u8], frame: Frame) {
   require @length_form is :fixed, header.size == @header_size
-  proved require frame.payload_size <= @max_frame_payload()
+  require frame.payload_size <= @max_frame_payload()
 
   claim @is_header_for(header, frame, old header)
 

@@ -69,7 +69,6 @@ fn Format.append_varying_header(self, edit wire: List<u8>, given: [u8], frame: F
   wire.grow_to(start + @length_at + width, 0)
   wire.extend(given[min(given_length_end, given.size)..])
   wire.grow_to(start + @header_size + width - 1, 0)
-
   @write_varying_header(edit wire[start..], width, frame)
   proof narrowest_is_shortest(self, wire[start..])
 }
