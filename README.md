@@ -28,18 +28,28 @@ fn main() {
 demo/main.stet does the same with continued parts and a message that's too large. Build it with `stet build demo/main.stet -o tmp/demo`, and run `tmp/demo`.
 
 ## Describing a header
-A frame is a header of a fixed size and then a payload. `Format(layout)` fails if the layout is impossible.
+A frame is a header and then a payload. `Format(layout)` fails if the layout is impossible.
 
 | Field of `Layout` | What it says | Default |
 |-|-|-|
 | `length_at` | The position of the length's first byte | 0 |
-| `length_size` | Its width, from 1 to 8 bytes. It's unsigned. | |
-| `byte_order` | `:big_endian` or `:little_endian` | `:big_endian` |
+| `length_form` | `:fixed`, or one of the two forms below, whose width varies | `:fixed` |
+| `length_size` | A fixed length's width, from 1 to 8 bytes, or the widest that another may be. It's unsigned. | |
+| `byte_order` | `:big_endian` or `:little_endian`, for a fixed length | `:big_endian` |
 | `counts` | What it counts: the `:payload`, everything `:after_length`, everything `:from_length` on (so itself too), or the `:whole_frame` | `:payload` |
 | `header_size` | The header's size in bytes | It ends with the length |
 | `more_bit` | The `byte` of the header and the `bit` in it (0 is the lowest) that marks continued parts, and whether a 1 `means` `:more_follow` (the default) or `:last_part` | There are no parts |
 
-If that bit is inside the length field, the length is the field's other bits, closed up.
+If that bit is inside a fixed length, the length is the field's other bits, closed up. It can't be inside one that varies.
+
+| `length_form` | How it's written | Its widest |
+|-|-|-|
+| `:base_128` | Each byte gives seven bits, the least significant first. A set top bit means that another byte follows. | 1 to 10 bytes |
+| `:short_or_long` | A first byte below 128 is the length. Otherwise its low seven bits say how many bytes follow, and those hold the length, big-endian, as in ASN.1 BER. | 1 to 9 bytes, counting the first |
+
+For these, state the positions and `header_size` as if the length took one byte. What follows it moves along as it widens, and a length that counts itself counts the width that it has in that frame. `format.header_size` is then the narrowest header's size, and `format.widest_header_size` is the widest one's.
+
+Each frame is sent with the narrowest length that can say its number. A wider one is accepted, up to the widest. A length is malformed if it would be wider than that, if its number is over 2^64 - 1, or if it's short or long and begins with 128. That's a `:bad_length`, with the header's bytes up to and including the first that shows it.
 
 | Protocol | Layout |
 |-|-|
@@ -47,50 +57,55 @@ If that bit is inside the length field, the length is the field's other bits, cl
 | Modbus TCP | `Layout { length_at: 4, length_size: 2, counts: :after_length, header_size: 7 }` |
 | 9P | `Layout { length_size: 4, byte_order: :little_endian, counts: :whole_frame, header_size: 7 }` |
 | ONC RPC | `Layout { length_size: 4, more_bit: MoreBit { byte: 0, bit: 7, means: :last_part } }` |
+| MQTT | `Layout { length_at: 1, length_form: :base_128, length_size: 4 }` |
+| Delimited protobuf | `Layout { length_form: :base_128, length_size: 10 }` |
+| LDAP | `Layout { length_at: 1, length_form: :short_or_long, length_size: 5 }` |
 
-It doesn't read headers whose size varies, such as varints. Nor does it compare the headers of a message's parts, so if a peer interleaves the parts of different messages, they're joined with no warning.
+Only the length can vary in size, and not a header's other fields. The decoder doesn't compare the headers of a message's parts, so if a peer interleaves the parts of different messages, they're joined with no warning.
 
 ## Calls
 | Call | What it does |
 |-|-|
 | `format.wrap(payload)` | Returns the bytes to send. A payload that doesn't fit in one frame is split into parts, or refused if there's no `more_bit`. |
-| `format.wrap(payload, WrapOptions { header: "Q", max_part_size: 4096 })` | Also sets the header's other bytes, and limits each frame's payload. `header` starts at the header's first byte, and the length is written over it, so pad it to reach a field that follows the length. |
+| `format.wrap(payload, WrapOptions { header: "Q", max_part_size: 4096 })` | Also sets the header's other bytes, and limits each frame's payload. `header` starts at the header's first byte, and the length is written over it, so pad it to reach a field that follows the length. It's filled out with zeros and read as a header, so a length that varies is replaced whatever its width, and you can relay a message with the header that it came with. |
 | `format.wrap_into(edit wire, payload)` | Appends those bytes to a list. |
-| `decoder.feed(chunk)` | Returns the events that the chunk completes. A message has its `payload` and its last part's `header`. |
+| `decoder.feed(chunk)` | Returns the events that the chunk completes. A message has its `payload` and its last part's `header`, just as it arrived. |
 | `decoder.feed_until_event(chunk)` | Stops at the byte that completes the first event, and returns `(bytes_used, event?)`. Use it to take one message at a time, or to switch protocols. |
-| `decoder.needed()` | Says how many more bytes complete the current header or frame. The peer chooses that number, so read at most a buffer's worth at a time. It's 0 after a `:bad_length`, so stop reading then. |
+| `decoder.needed()` | Says the fewest bytes that could complete the current header or frame. The peer chooses that number, so read at most a buffer's worth at a time. It's 0 after a `:bad_length`, so stop reading then. |
 | `decoder.buffered()` | Says how many bytes the decoder holds. |
 | `decoder.finish()` | Fails with `:cut_short` or `:bad_length` unless the stream is between two messages. |
 
-The size limit is on a message's joined payload. A message is reported as `:too_large` as soon as a header takes it over the limit, so you can hang up if you'd rather not wait while it's skipped. The end of a skipped message is no event, so `feed_until_event` reads on past it. To switch protocols there, feed at most what's `needed()`, for as long as `finish()` fails with `:cut_short`. It then succeeds, or fails with `:bad_length` if a later part had one. `feed_to_message_end` in proved.stet is that loop.
+The size limit is on a message's joined payload. A message is reported as `:too_large` as soon as a header takes it over the limit, so you can hang up if you'd rather not wait while it's skipped. The end of a skipped message is no event, so `feed_until_event` reads on past it. To switch protocols there, give `feed_until_event` at most what's `needed()`, for as long as `finish()` fails with `:cut_short`. It then succeeds, or fails with `:bad_length` if a later part had one. `feed_to_message_end` in proved.stet is that loop.
 
 ## What's proved
 These hold for every layout and limit.
 
 **Layouts**
-- A layout is refused just when its length isn't 1 to 8 bytes wide, its length or its bit is outside the header, its header would be over 2^56 bytes, or its length can't count a byte of payload. The error names the first problem.
-- Any other layout gives a `Format` that reads and writes the length and the bit as the table above says. For the four protocols above, the payload's size is also proved equal to that protocol's own formula, for every header.
+- A layout is refused just when its `length_size` is out of range for its form, its length or its bit is outside the header, its widest header would be over 2^56 bytes, its bit is in a length that varies, or its length at its widest can't count a byte of payload. The error names the first problem.
+- Any other layout gives a `Format` that reads and writes the length and the bit as the tables above say. For the seven protocols above, the payload's size is also proved equal to that protocol's own formula, for every header.
 
 **Receiving**
 - The events, what's needed and whether the end is clean depend only on the stream, and not on how it's cut into chunks.
-- A message that was wrapped, or split into parts in any other way, gives exactly one event: its payload if it's within the limit, and `:too_large` if it isn't. What follows it is read as if the stream began there.
+- A message that was wrapped, or split into parts in any other way and with any widths that are allowed, gives exactly one event: its payload if it's within the limit, and `:too_large` if it isn't. What follows it is read as if the stream began there.
+- Partway through a header, it needs the fewest bytes that could complete it. A malformed length is reported at the first byte that shows it.
 - `feed_until_event` stops at the very byte that completes the event, however the stream is cut. After a message that's within the limit, it has used all of that message's bytes, and none that follow.
 - The loop above for the rest of a skipped message always ends, and reads no byte past that message or a bad length in it.
-- A decoder never holds more bytes than its limit plus one header. It holds at most a header while it skips, and nothing between messages or after a bad length. That counts bytes, and not the memory that's reserved for them.
+- A decoder never holds more bytes than its limit plus one header, the widest that the layout allows. It holds at most a header while it skips, and nothing between messages or after a bad length. That counts bytes, and not the memory that's reserved for them.
 - Partway through a message, it needs at least one byte and no more than the rest of that message, and the end isn't clean. Between messages it is. `finish` fails with `:bad_length` just when the stream had one.
 
 **Sending**
 - Each part but the last has as much payload as the length and `max_part_size` allow, and the last has the rest. So only an empty message gets an empty frame.
+- Every length is as narrow as it can be: no shorter header announces the same payload.
 - Every part's header has the bytes that you gave and then zeros, apart from the length and the bit. Those reach the receiver with the message, or with its `:too_large`.
-- Wrapping fails just when the given header bytes don't fit, or the payload needs parts and the format has none. The error says which, and nothing is appended.
+- Wrapping fails just when the given header bytes have a malformed length or run past their header's end, or the payload needs parts and the format has none. The error says which, and nothing is appended.
 
 **No call panics or loops forever,** whatever the bytes are. Running out of memory isn't covered, and nor is time. A peer can keep a message open forever with empty parts, so give your reads a deadline. A negative limit or number in a layout, or a `max_part_size` below 1, is outside its type, and can panic in your own code, so check one that comes from a setting.
 
-The proofs stop at two definitions, which are for a person to check: layout_meaning.stet says what a layout means, and meaning.stet what a stream and a wrapping do. laws.stet and proved.stet state the laws that span several calls.
+The proofs stop at three definitions, which are for a person to check: layout_meaning.stet says what a layout means, varying_meaning.stet what a length that varies does, and meaning.stet what a stream and a wrapping do. laws.stet and proved.stet state the laws that span several calls.
 
 ## What's only tested
-- That those definitions are what real peers do. The tests have frames of the protocols above, written by hand and not captured, and compare generated layouts and streams with a plain reader.
+- That those definitions are what real peers do. The tests have frames of the protocols above, written by hand and not captured, and compare generated layouts and streams with a plain reader, and for lengths that vary, a plain writer.
 - The memory that a decoder reserves. tests/memory.tests measures the heap between calls, in native code. (JavaScript builds may reserve more.) The heap stays within the limit plus one header, as the allocator rounds them, grows only as bytes arrive, and is all freed after each message. The function that chooses a buffer's next size is proved to stay within twice its bytes and the bound that it's given, but what's done with that size is only tested.
-- Real sizes. test/large.stet reads 5 million small messages (about 30 ns each, when built), joins 100 MiB from a million parts, skips 8 GiB, and measures the heap at a limit of 33 MiB.
+- Real sizes. test/large.stet reads 5 million small messages (about 30 ns each when built, or 60 if the length varies), joins 100 MiB from a million parts, skips 8 GiB, and measures the heap at a limit of 33 MiB. It also delivers MQTT's largest frame, and skips LDAP's.
 
 Nothing bounds the peak during a call. A buffer that grows may keep its old block until its bytes have moved, and the limit doesn't count the events that `feed` returns. Those take about 75 bytes each, even for an empty message, so keep chunks small, or take one at a time with `feed_until_event`.
