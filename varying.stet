@@ -13,7 +13,6 @@ fn Format.measure_length(self, bytes: [u8]) -> Span {
 
   claim result.width == @width(bytes) and result.is_malformed == @is_malformed(bytes)
 
-  hint.no_inline()  // Copies of this in the decoder's loop slow down a fixed length too.
   if @length_form is :base_128 {
     measure_base_128(bytes, @length_at, @widest)
   } else {

@@ -1,8 +1,6 @@
 // Turning an outgoing message into frames.
 part of framing
 
-import hint
-
 pub type PartSize = Int where it >= 1
 
 pub data WrapOptions {
@@ -125,7 +123,6 @@ inline fn Format.append_frame(
     wire.grow_by(@header_size - options.header.size, 0)
     @write_fixed_header(edit wire[start..], frame)
   } else {
-    hint.cold_path()  // Without this, wrapping small parts with a fixed length is 10% slower.
     @append_varying_header(edit wire, options.header, frame)
   }
 
