@@ -312,6 +312,15 @@ fn read_number(field: [u8], order: ByteOrder) -> u64 {
 
   claim result == number_in(field, order)
 
+  // One load is quicker than the loop at these widths.
+  if field.size == 4 {
+    return if order is :big_endian { field.load_be32(0) } else { field.load_le32(0) }
+  }
+
+  if field.size == 8 {
+    return if order is :big_endian { field.load_be64(0) } else { field.load_le64(0) }
+  }
+
   var number: u64 = 0
   match order {
     :big_endian => for byte in field { number = (number <<% 8) | u64(byte) }

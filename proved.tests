@@ -21,7 +21,7 @@ test "a caller who feeds what's needed is stopped by a bad length in a skipped m
   expect decoder.finish() fails :bad_length
 }
 
-test "a caller who feeds what's needed is stopped by a malformed length, ahead of its header's end" {
+test "a caller who feeds what's needed is stopped at the byte that makes a length malformed" {
   var decoder = Decoder(trailing_flags(), 1)
   expect decoder.feed([2, 1]) is [:too_large(_)]
 

@@ -71,6 +71,7 @@ pub fn Format.wrap_into(
   room = Int(min(@max_frame_payload(), u64(options.max_part_size)))
   if payload.size > room and @flag is :absent { fail :payload_too_long(room) }
 
+  wire.reserve(@widest_header_size + payload.size)
   var at = 0
   while payload.size - at > room {
     // What has been appended so far is the start of this message, with more parts to come.
@@ -116,10 +117,9 @@ inline fn Format.append_frame(
     and @are_full_parts(wire[old wire.size..], payload, options, is_last)
 
   frame = Frame { payload_size: u64(payload.size), is_last }
-  wire.reserve(@widest_header_size + payload.size)
   if @length_form is :fixed {
     start = wire.size
-    wire.extend(options.header)
+    if not options.header.is_empty() { wire.extend(options.header) }
     wire.grow_by(@header_size - options.header.size, 0)
     @write_fixed_header(edit wire[start..], frame)
   } else {
