@@ -5,18 +5,20 @@
 - **Is the size limit for a part, or for the joined message?** It's for the joined payload, without headers, since that's what is buffered. A message of exactly the limit is delivered.
 - **Which header does a message in several parts come with?** Its last part's. Keeping the first one as well would take a second header's worth of buffer.
 - **Does the bound on buffered bytes cover the peak during a call?** It's taken to mean what a decoder holds between calls. A growing buffer may briefly keep its old block, and returned events are the caller's. Avoiding the first would mean reserving memory on a header's word alone.
-- **Which size of header has to be within 2^56 bytes, if its length varies in width?** The widest that the layout allows, since a peer may send that one.
+- **What becomes of a partly read message if the limit is lowered below what its headers have announced?** A partly read message is meant to carry on, but this one can't without breaking rule 3 or 4, so those win: its payload is freed at once, and it's reported once and skipped. Letting it finish would let a peer keep the old limit's worth of memory for as long as it liked.
 
 ## Rules that must always hold
 1. I get the same messages, in the same order, however the stream is cut into chunks.
 2. What I wrap comes out at the other end byte for byte, even if it travelled in several parts.
 3. A message over my limit is reported once, none of it is delivered, and the next one is read correctly.
-4. A decoder never holds more than my limit plus one header, the widest that the layout allows.
+4. A decoder never holds more than my limit plus one header, the widest that the layout allows. That's the limit that I set last.
 5. If I read as many bytes as the decoder says it needs, I never wait for a byte beyond the current message.
 6. A stream is only called clean if it ended between two messages.
 7. Nothing that a peer sends can crash or hang my program.
 8. Every length that I send is as narrow as it can be, also where it counts itself.
 9. I get the same payloads whatever allowed widths a peer chooses for its lengths.
+10. Changing my limit never puts a decoder out of step with its stream.
+11. If I change my limit between messages, the rest of the stream is read just as a new decoder with that limit would read it.
 
 ## Other rules
 - Empty messages and empty parts are allowed, and a message may have any number of parts.
@@ -29,5 +31,9 @@
 - The header bytes that are given for wrapping are filled out with zeros and read as a header. Its length is replaced, whatever its width and number, and the bytes before and after it are kept.
 - Wrapping fails if that length is malformed, or else if the given bytes run past that header's end. Both come ahead of a payload that's too long.
 - A layout whose length, at its widest, can't count its header and one byte of payload is refused.
+- A layout whose widest header would be over 2^56 bytes is refused.
 - A length that varies has a widest of 1 to 10 bytes in base 128, or 1 to 9 if it's short or long, and can't hold the bit for continued parts.
-- A decoder reserves memory as payload arrives, and not when a header announces it. That stops at the limit plus one header, and it keeps none between messages.
+- A decoder reserves memory as payload arrives, and not when a header announces it. That stops at the limit plus one header, also right after the limit is lowered, and it keeps none between messages.
+- The limit can be set at any point, and judges each header that's completed afterward, with the message's earlier parts. A partly read message carries on if what it has announced is within the new limit.
+- A message that a lower limit drops is reported with a whole header: by the call that sets the limit if a part's payload is being read, or else at the next part's header, even if the limit has been raised again by then.
+- No new limit brings back a message that's being skipped, or a decoder that has met a bad length.
