@@ -6,9 +6,10 @@ pub data Message {
   payload: List<u8>,
 }
 
-// A message that's over the limit. It's reported as soon as a header shows that.
+// A message that's over the limit. It's reported as soon as a header shows that. For one that a
+// lower limit drops, see `set_max_message_size`.
 pub data TooLarge {
-  header: List<u8>,  // That of the part that takes it over the limit.
+  header: List<u8>,  // That of the part where it's found to be over the limit.
   min_size: i128,    // Its payload's size up to the end of that part. More parts may follow.
 }
 
@@ -53,9 +54,8 @@ pub type Decoder {
       and not @joiner.would_overflow(rest.payload_size)
     :broken => @header.is_empty() and @joiner.payload.is_empty()
   }
-  claim every method {
-    @format == old @format and @joiner.limit == old @joiner.limit
-  }
+  claim every method { @format == old @format }
+  claim every method except [set_max_message_size] { @joiner.limit == old @joiner.limit }
 
 // The limit is on a message's payload, with all of its parts joined. It has no default, since it's
 // how much memory you let the peer take.
@@ -65,6 +65,23 @@ pub fn Decoder.new(format: Format, max_message_size: Size) -> Decoder {
   }
 
   Decoder { format, joiner: Joiner { limit: max_message_size } }
+}
+
+pub fn Decoder.max_message_size(self) -> Size { @joiner.limit }
+
+// Changes the limit at once, at any point in the stream.
+//
+// A message that's partly read carries on, unless it has already announced more than the new limit.
+// Then its payload is freed, and it's skipped. If a part's payload was being read, this returns the
+// only report of that. Between two parts there's no header to report, so the next one gives the
+// `too_large`, whatever the limit is by then.
+pub fn Decoder.set_max_message_size(edit self, max_message_size: Size) -> TooLarge? {
+  @joiner.set_limit(max_message_size)
+  :in_payload(rest) = @phase else return none
+
+  // The rest of the part is judged as a new part would be.
+  min_size = try @joiner.start_part(rest.payload_size)
+  TooLarge { header: @header, min_size }
 }
 
 // Reads all of a chunk, and returns what it completed, in order.
@@ -208,8 +225,14 @@ fn Decoder.accept(edit self, bytes: [u8]) -> Event? {
     }
 
     if @joiner.start_part(frame.payload_size) is some(min_size) {
-      @phase = :in_payload(frame)
-      return :too_large(TooLarge { header: @header, min_size })
+      if frame.payload_size > 0 {
+        @phase = :in_payload(frame)
+        return :too_large(TooLarge { header: @header, min_size })
+      }
+
+      // An empty part reports a message that a lower limit has dropped, and has nothing to skip.
+      if frame.is_last { _ = @joiner.end_message() }
+      return :too_large(TooLarge { header: @header.take(), min_size })
     }
 
     frame

@@ -1,7 +1,13 @@
 // Joining the parts of one message, within the size limit.
 part of framing
 
-type Progress = between_messages | joining | skipping
+type Progress =
+  | between_messages
+  | joining
+  // A lower limit has dropped the message between two parts, and the next header will report it. It
+  // holds the size of the parts so far.
+  | unreported(Size)
+  | skipping
 
 type Joiner { limit: Size, progress: Progress = :between_messages, payload: List<u8> = [] }
   claim @payload.size <= @limit
@@ -9,18 +15,29 @@ type Joiner { limit: Size, progress: Progress = :between_messages, payload: List
 
 // Whether this many more bytes would take the message over the limit. That happens only once.
 fn Joiner.would_overflow(self, more: u64) -> Bool {
-  @progress is not :skipping and more > u64(@limit - @payload.size)
+  match @progress {
+    :between_messages | :joining => more > u64(@limit - @payload.size)
+    :unreported(_) => true
+    :skipping => false
+  }
 }
 
 // If this part takes its message over the limit, drops the message and returns its size so far.
 fn Joiner.start_part(edit self, size: u64) -> i128? {
   if @would_overflow(size) {
+    earlier = if @progress is :unreported(dropped) { dropped } else { @payload.take().size }
     @progress = :skipping
-    return i128(@payload.take().size) + i128(size)
+    return i128(earlier) + i128(size)
   }
 
   if @progress is :between_messages { @progress = :joining }
   none
+}
+
+// Drops the message if what has arrived of it is over the new limit.
+fn Joiner.set_limit(edit self, limit: Size) {
+  if @payload.size > limit { @progress = :unreported(@payload.take().size) }
+  @limit = limit
 }
 
 // Adds the first bytes of `rest`, which is what's still to come of a part.

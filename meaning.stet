@@ -10,7 +10,11 @@ pub spec type Outcome =
   | end(Int, Bool)  // How many bytes are needed, and whether this is a clean end.
 
 // What the earlier parts of a message have come to.
-spec type SoFar = nothing | joined([u8]) | dropped
+spec type SoFar =
+  | nothing
+  | joined([u8])
+  | unreported(Int)  // A lower limit has dropped this many bytes, and no event has said so yet.
+  | dropped
 
 pub spec fn read_stream(format: Format, limit: Int, stream: [u8]) -> [Outcome] {
   read_frames(format, limit, :nothing, stream)
@@ -31,11 +35,20 @@ spec fn read_frames(format: Format, limit: Int, so_far: SoFar, stream: [u8]) -> 
   if size < 0 { return [:bad_length(header), :end(0, false)] }
 
   is_last = format.marks_last_part(header)
-  if extended(so_far, []) is :joined(payload) and payload.size + size > limit {
-    [Outcome.too_large(header, payload.size + size)]
+  if size_to_report(so_far, size, limit) is some(total) {
+    [Outcome.too_large(header, total)]
       + read_payload(format, limit, :dropped, header, size, is_last, rest)
   } else {
     read_payload(format, limit, extended(so_far, []), header, size, is_last, rest)
+  }
+}
+
+// A message's size with `more` bytes, if those make it one to report as too large.
+spec fn size_to_report(so_far: SoFar, more: Int, limit: Int) -> Int? {
+  match extended(so_far, []) {
+    :joined(payload) if payload.size + more > limit => payload.size + more
+    :unreported(size) => size + more
+    else => none
   }
 }
 
@@ -156,7 +169,7 @@ spec fn extended(so_far: SoFar, bytes: [u8]) -> SoFar {
   match so_far {
     :nothing => :joined(bytes)
     :joined(payload) => :joined(payload + bytes)
-    :dropped => :dropped
+    :unreported(_) | :dropped => so_far
   }
 }
 
@@ -165,6 +178,7 @@ pub spec fn Decoder.future(self, stream: [u8]) -> [Outcome] {
   so_far: SoFar = match @joiner.progress {
     :between_messages => :nothing
     :joining => :joined(@joiner.payload)
+    :unreported(size) => :unreported(size)
     :skipping => :dropped
   }
 
