@@ -9,6 +9,7 @@ type UpToTwo = Int where 0 <= it <= 2
 type UpToSeven = Int where 0 <= it <= 7
 type UpToNine = Int where 0 <= it <= 9
 type Limit = Int where 0 <= it <= 12
+type Limits = List<Limit> where it.size <= 2
 type ChunkSize = Int where 1 <= it <= 20
 
 // The choices that make up a valid layout.
@@ -134,8 +135,20 @@ fn plain_header(shape: Shape, bytes: [u8]) -> Header {
 
 data Reading { events: List<Event>, needed: i128, is_clean: Bool }
 
-fn plain_read(shape: Shape, limit: Int, stream: [u8]) -> Reading {
+// A limit that's set once this many bytes have been read. A decoder's first is at 0.
+data Setting { at: Int, limit: Int }
+
+fn limit_before(settings: [Setting], end: Int) -> Int {
+  settings.last_where(setting => setting.at < end)?.limit else panic("there's no first limit")
+}
+
+fn is_lowered_below(settings: [Setting], size: i128, start: Int, end: i128) -> Bool {
+  settings.any(setting => start <= setting.at < end and setting.limit < size)
+}
+
+fn plain_read(shape: Shape, settings: [Setting], stream: [u8]) -> Reading {
   var events = List<Event>(), at = 0, message_start = 0, total: i128 = 0, payload = List<u8>()
+  var is_skipped = false
   while stream.size - at >= plain_header(shape, stream[at..]).size {
     Header { size: header_size, payload_size: size, has_more } = plain_header(shape, stream[at..])
     header = stream[at..at + header_size]
@@ -145,8 +158,16 @@ fn plain_read(shape: Shape, limit: Int, stream: [u8]) -> Reading {
       return Reading { events, needed: 0, is_clean: false }
     }
 
-    if total <= limit < total + size { events.push(too_large(header, total + size)) }
+    is_too_large = is_lowered_below(settings, total, at - header.size, at)
+      or total + size > limit_before(settings, at)
+      or is_lowered_below(settings, total + size, at, at + size)
+
     total += size
+    if is_too_large and not is_skipped {
+      events.push(too_large(header, total))
+      is_skipped = true
+    }
+
     if size > stream.size - at {
       return Reading { events, needed: size - (stream.size - at), is_clean: false }
     }
@@ -154,8 +175,8 @@ fn plain_read(shape: Shape, limit: Int, stream: [u8]) -> Reading {
     payload.extend(stream[at..at + Int(size)])
     at += Int(size)
     if has_more { continue }
-    if total <= limit { events.push(message(header, payload)) }
-    (message_start, total, payload) = (at, 0, [])
+    if not is_skipped { events.push(message(header, payload)) }
+    (message_start, total, payload, is_skipped) = (at, 0, [], false)
   }
 
   Reading {
@@ -166,17 +187,34 @@ fn plain_read(shape: Shape, limit: Int, stream: [u8]) -> Reading {
 }
 
 // Feeds a stream in chunks of these sizes, repeated, and compares everything after each one.
-fn expect_agreement(shape: Shape, limit: Int, stream: [u8], sizes: [ChunkSize]) {
+// `changes` has the limits to set after each chunk, and is repeated too.
+fn expect_agreement(
+  shape: Shape,
+  first_limit: Int,
+  stream: [u8],
+  sizes: [ChunkSize],
+  changes: [Limits] = [],
+) {
+  var limit = first_limit, settings: List<Setting> = [Setting { at: 0, limit: first_limit }]
   var decoder = Decoder(Format(shape.layout()), limit), events = List<Event>(), at = 0, turn = 0
   while at < stream.size {
     size = if sizes.is_empty() { stream.size } else { sizes[turn % sizes.size] }
     chunk = stream[at..].first_items(size)
     events.append(decoder.feed(chunk))
     at += chunk.size
+    if not changes.is_empty() {
+      for changed in changes[turn % changes.size] {
+        limit = changed
+        settings.push(Setting { at, limit })
+        if decoder.set_max_message_size(limit) is some(skipped) { events.push(:too_large(skipped)) }
+      }
+    }
+
     turn += 1
 
     expect Reading { events, needed: decoder.needed(), is_clean: is_clean(decoder) }
-      == plain_read(shape, limit, stream[..at])
+      == plain_read(shape, settings, stream[..at])
+    expect decoder.max_message_size() == limit
     expect decoder.buffered() <= limit + shape.before + shape.widest() + shape.after
   }
 }
@@ -197,7 +235,7 @@ fn wrapped(shape: Shape, outgoing: Outgoing) -> List<u8> {
 }
 
 test "the plain reader gets back what's wrapped" (shape: Shape, outgoing: Outgoing) {
-  reading = plain_read(shape, 16, wrapped(shape, outgoing))
+  reading = plain_read(shape, [Setting { at: 0, limit: 16 }], wrapped(shape, outgoing))
   expect reading.is_clean
   expect reading.events is [:message(found)] and found.payload == outgoing.payload
 }
@@ -240,6 +278,37 @@ test "the decoder agrees on any bytes" (
   sizes: List<ChunkSize>,
 ) {
   expect_agreement(shape, limit, stream, sizes)
+}
+
+test "the decoder agrees on wrapped messages, and any bytes after them, while its limit changes" (
+  shape: Shape,
+  limit: Limit,
+  sent: Conversation,
+  later: List<u8>,
+  sizes: List<ChunkSize>,
+  changes: List<Limits>,
+) {
+  stream = sent.flat_map(outgoing => wrapped(shape, outgoing)) + later
+  expect_agreement(shape, limit, stream, sizes, changes)
+}
+
+test "the decoder agrees on every two limits in a row, at every byte of a message in parts" {
+  shape = Shape {
+    before: 1,
+    extra_width: 0,
+    after: 0,
+    byte_order: :big_endian,
+    counts: :payload,
+    more_bit: (1, 7, :more_follow),
+  }
+
+  stream: List<u8> = [1, 0x82, 'a', 'b', 2, 0x80, 3, 0x82, 'c', 'd', 4, 0, 5, 1, 'e']
+  (limit, cut) = (each(0..=5), each(1..15))
+  for first in 0..=5 {
+    for second in 0..=5 {
+      expect_agreement(shape, limit, stream, [cut, 20], [[first, second]])
+    }
+  }
 }
 
 test "every bit of every width is read as the plain reader does" {
