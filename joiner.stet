@@ -9,7 +9,12 @@ type Progress =
   | unreported(Size)
   | skipping
 
-type Joiner { limit: Size, progress: Progress = :between_messages, payload: List<u8> = [] }
+type Joiner {
+  limit: Size,
+  progress: Progress = :between_messages,
+  payload: List<u8> = [],
+  room: Size = 0,  // How many bytes are reserved for the payload, unless that's empty.
+}
   claim @payload.size <= @limit
   claim @progress is :joining or @payload.is_empty()
 
@@ -34,10 +39,18 @@ fn Joiner.start_part(edit self, size: u64) -> i128? {
   none
 }
 
-// Drops the message if what has arrived of it is over the new limit.
+// Drops the message if what has arrived of it is over the new limit, and frees any room that is.
 fn Joiner.set_limit(edit self, limit: Size) {
   if @payload.size > limit { @progress = :unreported(@payload.take().size) }
   @limit = limit
+  if @payload.is_empty() or @room <= limit { return }
+
+  // Trimming copies the payload. Stopping halfway leaves space for both more bytes and a still
+  // lower limit, so that a limit that's set after every read doesn't copy it every time.
+  @room = (@payload.size + limit) / 2
+  untrimmed = @payload.take()
+  @payload.reserve_exact(@room)
+  @payload.extend(untrimmed)
 }
 
 // Adds the first bytes of `rest`, which is what's still to come of a part.
@@ -45,8 +58,13 @@ fn Joiner.add(edit self, bytes: [u8], rest: Frame) {
   require 0 < bytes.size <= rest.payload_size, not @would_overflow(rest.payload_size)
 
   if @progress is not :joining { return }
-  most = if rest.is_last { @payload.size + Int(rest.payload_size) } else { @limit }
-  extend_within(edit @payload, bytes, most)
+  size = @payload.size + bytes.size
+  if @payload.is_empty() or size > @room {
+    most = if rest.is_last { @payload.size + Int(rest.payload_size) } else { @limit }
+    @room = capacity_for(size, most)
+  }
+
+  extend_within(edit @payload, bytes, @room)
 }
 
 // Returns the message's payload, or none if it was skipped.

@@ -32,8 +32,15 @@ fn cost_of(room: Int) -> Int {
 
 data Usage { heap: Int, buffered: Int }
 
-// What a new decoder has after each chunk, once the events have been dropped.
-fn usage(format: Format, limit: Size, stream: [u8], chunk_size: Int) -> List<Usage> {
+// What a new decoder has after each chunk, once the events have been dropped. If there are
+// `changes`, its limit is first set to each of those in turn.
+fn usage(
+  format: Format,
+  limit: Size,
+  stream: [u8],
+  chunk_size: Int,
+  changes: [ByteCount] = [],
+) -> List<Usage> {
   tasks.isolated(limits: counted, () => {
     var all = List<Usage>()
     all.reserve(stream.size)
@@ -41,6 +48,10 @@ fn usage(format: Format, limit: Size, stream: [u8], chunk_size: Int) -> List<Usa
     var decoder = Decoder(format, limit)
     for chunk in stream.chunks(chunk_size) {
       _ = decoder.feed(chunk)
+      if not changes.is_empty() {
+        _ = decoder.set_max_message_size(changes[all.size % changes.size])
+      }
+
       all.push(Usage { heap: before - memory_left(), buffered: decoder.buffered() })
     }
 
@@ -150,4 +161,53 @@ test "where the length varies, the memory stays within the limit and the widest 
     expect now.buffered <= now.heap <= header_cost + cost_of(min(limit, 2 * now.buffered))
     if now.buffered == 0 { expect now.heap == 0 }
   }
+}
+
+type Changes = List<ByteCount> where it.size > 0
+
+test "a decoder's memory stays within the limit that was set last" (
+  sent: Conversation,
+  chunk_size: PieceSize,
+  changes: Changes,
+) {
+  format = with_parts(3)
+  stream = sent.flat_map(outgoing => message_of(format, outgoing.size, outgoing.part_size))
+  for turn, now in usage(format, 1 << 40, stream, chunk_size, changes) {
+    limit = changes[turn % changes.size]
+    expect now.buffered <= now.heap <= cost_of(3) + cost_of(min(limit, 2 * now.buffered))
+    if now.buffered == 0 { expect now.heap == 0 }
+  }
+}
+
+test "a lower limit frees a message that it drops, in a part or between two" {
+  format = with_parts(3)
+  (size, header_size) = each((3 + 4000, 3), (3 + 5000, 0))
+  expect usage(format, 20_000, message_of(format, 20_000, 5000)[..size], size, [10])
+    == [Usage { heap: cost_of(header_size), buffered: header_size }]
+}
+
+test "a lower limit frees the spare room of a message that carries on" {
+  // The first part leaves room for 1024 bytes. These stop in it, after it and in the last part.
+  format = with_parts(3)
+  size = each(3 + 515, 3 + 520, 3 + 520 + 3 + 1)
+  expect usage(format, 20_000, message_of(format, 530, 520)[..size], size, [530]) is [now]
+    and 515 <= now.buffered <= now.heap <= cost_of(530) + cost_of(3)
+}
+
+// If each change trimmed the buffer, a peer could have it copied for every byte it sent.
+test "a limit that's changed after every byte seldom moves the buffer" {
+  format = with_parts(3)
+  stream = message_of(format, 5000, each(1, 4999, 5000))
+  is_falling = each(false, true)
+  var decoder = Decoder(format, 20_000)
+  _ = decoder.feed(stream[..stream.size - 800])
+  allocated = sim.bytes_allocated(() => {
+    for left in reverse 1..800 {
+      _ = decoder.feed([stream[stream.size - left - 1]])
+      _ = decoder.set_max_message_size(5000 + if is_falling { left } else { left % 2 * 20_000 })
+    }
+  })
+
+  expect allocated <= 24 * 8192  // Each halving of the spare room may take a trim and a growth.
+  expect decoder.feed([7]) is [:message(message)] and message.payload == List.filled(5000, u8(7))
 }
