@@ -216,7 +216,7 @@ fn Decoder.accept(edit self, bytes: [u8]) -> Event? {
     @joiner.add(bytes, before)
     Frame { ..before, payload_size: before.payload_size - u64(bytes.size) }
   } else {
-    extend_within(edit @header, bytes, @format.widest_header_size)
+    _ = extend_within(edit @header, bytes, @format.widest_header_size)
     if @header.size < @format.measure_header(@header) { return none }
     frame = @format.read_header(@header) else {
       @phase = :broken

@@ -232,7 +232,7 @@ inline fn Format.next_stop(self, bytes: [u8]) -> Size {
 
 // Returns none if the header's length is malformed, or less than the header bytes that it has to
 // count.
-fn Format.read_header(self, header: [u8]) -> Frame? {
+inline fn Format.read_header(self, header: [u8]) -> Frame? {
   proved require header.size == @extent(header)
 
   claim @says(header, result)

@@ -1,38 +1,33 @@
 // Joining the parts of one message, within the size limit.
 part of framing
 
-type Progress =
-  | between_messages
-  | joining
-  // A lower limit has dropped the message between two parts, and the next header will report it. It
-  // holds the size of the parts so far.
-  | unreported(Size)
-  | skipping
+type Progress = between_messages | joining | skipping
 
 type Joiner {
   limit: Size,
   progress: Progress = :between_messages,
   payload: List<u8> = [],
   room: Size = 0,  // How many bytes are reserved for the payload, unless that's empty.
+
+  // The size of a message that a lower limit has dropped, until the next header reports it. As a
+  // case of `Progress`, it would slow down every message.
+  unreported: Size? = none,
 }
   claim @payload.size <= @limit
   claim @progress is :joining or @payload.is_empty()
+  claim @progress is :skipping or @unreported is none
 
 // Whether this many more bytes would take the message over the limit. That happens only once.
 fn Joiner.would_overflow(self, more: u64) -> Bool {
-  match @progress {
-    :between_messages | :joining => more > u64(@limit - @payload.size)
-    :unreported(_) => true
-    :skipping => false
-  }
+  @progress is not :skipping and more > u64(@limit - @payload.size)
 }
 
 // If this part takes its message over the limit, drops the message and returns its size so far.
 fn Joiner.start_part(edit self, size: u64) -> i128? {
+  if @progress is :skipping { return i128(try @unreported.take()) + i128(size) }
   if @would_overflow(size) {
-    earlier = if @progress is :unreported(dropped) { dropped } else { @payload.take().size }
     @progress = :skipping
-    return i128(earlier) + i128(size)
+    return i128(@payload.take().size) + i128(size)
   }
 
   if @progress is :between_messages { @progress = :joining }
@@ -41,7 +36,11 @@ fn Joiner.start_part(edit self, size: u64) -> i128? {
 
 // Drops the message if what has arrived of it is over the new limit, and frees any room that is.
 fn Joiner.set_limit(edit self, limit: Size) {
-  if @payload.size > limit { @progress = :unreported(@payload.take().size) }
+  if @payload.size > limit {
+    @progress = :skipping
+    @unreported = @payload.take().size
+  }
+
   @limit = limit
   if @payload.is_empty() or @room <= limit { return }
 
@@ -58,13 +57,13 @@ fn Joiner.add(edit self, bytes: [u8], rest: Frame) {
   require 0 < bytes.size <= rest.payload_size, not @would_overflow(rest.payload_size)
 
   if @progress is not :joining { return }
-  size = @payload.size + bytes.size
-  if @payload.is_empty() or size > @room {
-    most = if rest.is_last { @payload.size + Int(rest.payload_size) } else { @limit }
-    @room = capacity_for(size, most)
+  if not @payload.is_empty() and bytes.size <= @room - @payload.size {
+    @payload.extend(bytes)
+    return
   }
 
-  extend_within(edit @payload, bytes, @room)
+  most = if rest.is_last { @payload.size + Int(rest.payload_size) } else { @limit }
+  @room = extend_within(edit @payload, bytes, most)
 }
 
 // Returns the message's payload, or none if it was skipped.
@@ -74,17 +73,20 @@ fn Joiner.end_message(edit self) -> List<u8>? {
 
 // Appends bytes to a buffer that will never hold more than `most`. Its memory doubles as bytes
 // arrive, so a header alone can't make it large, but stops at `most`, which `extend` would pass.
-fn extend_within(edit buffer: List<u8>, bytes: [u8], most: Size) {
+// Returns how many bytes it then has room for.
+fn extend_within(edit buffer: List<u8>, bytes: [u8], most: Size) -> Size {
   require 0 < bytes.size <= most - buffer.size
 
   // Most headers and payloads arrive whole, and a copy is quicker than reserving and appending.
   if bytes.size == most {
     buffer = copy bytes
-    return
+    return most
   }
 
-  buffer.reserve_exact(capacity_for(buffer.size + bytes.size, most) - buffer.size)
+  room = capacity_for(buffer.size + bytes.size, most)
+  buffer.reserve_exact(room - buffer.size)
   buffer.extend(bytes)
+  room
 }
 
 fn capacity_for(size: Size, most: Size) -> Size {

@@ -178,8 +178,7 @@ pub spec fn Decoder.future(self, stream: [u8]) -> [Outcome] {
   so_far: SoFar = match @joiner.progress {
     :between_messages => :nothing
     :joining => :joined(@joiner.payload)
-    :unreported(size) => :unreported(size)
-    :skipping => :dropped
+    :skipping => if @joiner.unreported is some(size) { :unreported(size) } else { :dropped }
   }
 
   match @phase {
