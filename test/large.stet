@@ -5,6 +5,7 @@ import tasks
 
 const chunk_size = 64 * 1024
 const mebibyte = 1 << 20
+const rounding = 8192  // A build counts the heap's small blocks a few at a time.
 
 data Wrong { what: Text }
 data Tally { messages: Int = 0, payload_bytes: Int = 0, too_large: Int = 0 }
@@ -104,7 +105,6 @@ fn memory_left() -> Int {
 // size. One message fills a limit that's just over a power of two, and the next is a byte too long.
 fn memory_stops_at_the_limit(format: Format) {
   limit = 33 * mebibyte
-  rounding = 8192  // A build counts small blocks a few at a time.
   tasks.isolated(limits: tasks.Limits { memory: 1024 * mebibyte }, () => {
     wires = [limit, limit + 1].map(size => format.wrap(List.filled(size, u8(7)), WrapOptions {
       max_part_size: mebibyte,
@@ -129,6 +129,33 @@ fn memory_stops_at_the_limit(format: Format) {
   })
 }
 
+// A message of 33 MiB has room for 64. The limit falls with each of its last 100,000 bytes, which
+// would take many minutes if each change copied it, and the last change drops it.
+fn memory_follows_a_falling_limit(format: Format) {
+  size = 33 * mebibyte
+  tasks.isolated(limits: tasks.Limits { memory: 1024 * mebibyte }, () => {
+    wire = format.wrap(List.filled(size, u8(7)), WrapOptions { max_part_size: mebibyte / 2 })
+    before = memory_left()
+    var decoder = Decoder(format, 1 << 56), tally = Tally {}
+    tally.feed(edit decoder, wire[..wire.size - 100_001], size + format.header_size)
+    for left in reverse 1..=100_000 {
+      limit = size + left - 2
+      tally.feed(edit decoder, [7], size + format.header_size)
+      if decoder.set_max_message_size(limit) is not none { tally.too_large += 1 }
+      held = before - memory_left()
+      if held > (if limit < size { 0 } else { limit }) + rounding {
+        fail Wrong { what: "a decoder kept {held} bytes at a limit of {limit}" }
+      }
+    }
+
+    tally.feed(edit decoder, wire.last_items(1) + format.wrap("next"), 0)
+    decoder.finish()
+    if tally != (Tally { messages: 1, payload_bytes: 4, too_large: 1 }) {
+      fail Wrong { what: "a falling limit gave {tally}" }
+    }
+  })
+}
+
 fn timed<E>(name: Str, run: fn() fails E) fails E {
   start = Clock.monotonic()
   run()
@@ -141,6 +168,7 @@ fn main() {
   timed("100 MiB in parts of 100 bytes", () => one_message_in_small_parts(format))
   timed("8 GiB skipped", () => skip_eight_gibibytes(format))
   timed("33 MiB held, and then freed", () => memory_stops_at_the_limit(format))
+  timed("33 MiB under a falling limit", () => memory_follows_a_falling_limit(format))
 
   for length_form in [LengthForm.base_128, :short_or_long] {
     more_bit = MoreBit { byte: 1, bit: 0 }
