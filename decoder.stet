@@ -52,6 +52,7 @@ pub type Decoder {
       and rest.payload_size > 0
       and @joiner.progress is not :between_messages
       and not @joiner.would_overflow(rest.payload_size)
+      and @joiner.unreported is none
     :broken => @header.is_empty() and @joiner.payload.is_empty()
   }
   claim every method { @format == old @format }
@@ -76,6 +77,32 @@ pub fn Decoder.max_message_size(self) -> Size { @joiner.limit }
 // only report of that. Between two parts there's no header to report, so the next one gives the
 // `too_large`, whatever the limit is by then.
 pub fn Decoder.set_max_message_size(edit self, max_message_size: Size) -> TooLarge? {
+  claim @max_message_size() == max_message_size
+
+  // It needs the same bytes as before, and `finish` gives the same answer.
+  claim @future([]) == (old self).future([])
+
+  // Between messages, it becomes just like a new decoder.
+  claim if @future([]) is [:end(_, true)] {
+    result is none and every stream: [u8] {
+      @future(stream) == read_stream(@format, max_message_size, stream)
+    }
+  }
+
+  spec announced = (old self).announced_so_far()
+  claim if announced <= max_message_size {
+    result is none and @buffered() == (old self).buffered() and every later: Stream {
+      @future(later.bytes) == (old self).future_under(max_message_size, later.bytes)
+    }
+  } else if @phase is :in_payload(_) {
+    @so_far() is :dropped
+      and result is some(skipped)
+      and skipped.header == old @header
+      and skipped.min_size == announced
+  } else {
+    @so_far() == :unreported(announced) and result is none
+  }
+
   @joiner.set_limit(max_message_size)
   :in_payload(rest) = @phase else return none
 

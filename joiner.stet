@@ -22,7 +22,8 @@ fn Joiner.would_overflow(self, more: u64) -> Bool {
   @progress is not :skipping and more > u64(@limit - @payload.size)
 }
 
-// If this part takes its message over the limit, drops the message and returns its size so far.
+// If this part takes its message over the limit, drops the message and returns its size so far. It
+// also returns that for a message that's `unreported`.
 fn Joiner.start_part(edit self, size: u64) -> i128? {
   if @progress is :skipping { return i128(try @unreported.take()) + i128(size) }
   if @would_overflow(size) {
@@ -68,7 +69,9 @@ fn Joiner.add(edit self, bytes: [u8], rest: Frame) {
 
 // Returns the message's payload, or none if it was skipped.
 fn Joiner.end_message(edit self) -> List<u8>? {
-  if replace(edit @progress, :between_messages) is :skipping { none } else { @payload.take() }
+  if replace(edit @progress, :between_messages) is not :skipping { return @payload.take() }
+  @unreported = none  // A bad length may have come in place of the header that would report it.
+  none
 }
 
 // Appends bytes to a buffer that will never hold more than `most`. Its memory doubles as bytes

@@ -174,26 +174,30 @@ spec fn extended(so_far: SoFar, bytes: [u8]) -> SoFar {
 }
 
 // What a decoder has yet to report, if this is the rest of its stream.
-pub spec fn Decoder.future(self, stream: [u8]) -> [Outcome] {
-  so_far: SoFar = match @joiner.progress {
+pub spec fn Decoder.future(self, stream: [u8]) -> [Outcome] { @future_under(@joiner.limit, stream) }
+
+// The same, if each header from here on were judged by this limit.
+pub spec fn Decoder.future_under(self, limit: Int, stream: [u8]) -> [Outcome] {
+  match @phase {
+    :in_header => read_frames(@format, limit, @so_far(), @header + stream)
+    :in_payload(rest) =>
+      read_payload(@format, limit, @so_far(), @header, Int(rest.payload_size), rest.is_last, stream)
+    :broken => [:end(0, false)]
+  }
+}
+
+spec fn Decoder.so_far(self) -> SoFar {
+  match @joiner.progress {
     :between_messages => :nothing
     :joining => :joined(@joiner.payload)
     :skipping => if @joiner.unreported is some(size) { :unreported(size) } else { :dropped }
   }
+}
 
-  match @phase {
-    :in_header => read_frames(@format, @joiner.limit, so_far, @header + stream)
-    :in_payload(rest) => read_payload(
-      @format,
-      @joiner.limit,
-      so_far,
-      @header,
-      Int(rest.payload_size),
-      rest.is_last,
-      stream,
-    )
-    :broken => [:end(0, false)]
-  }
+// How much payload the headers so far have announced for the message that it's joining, if any.
+pub spec fn Decoder.announced_so_far(self) -> Int {
+  :joined(payload) = @so_far() else return 0
+  payload.size + (if @phase is :in_payload(rest) { Int(rest.payload_size) } else { 0 })
 }
 
 // Whether these bytes give these events, and leave `after` to report the rest, whatever follows.

@@ -55,7 +55,7 @@ proof fn rest_is_read(
   payload: [u8],
   later: [u8],
 ) {
-  require format.are_parts(wire, payload, true)
+  require format.are_parts(wire, payload, true), so_far is not :unreported(_)
   decreases wire.size
 
   spec all = read_frames(format, limit, so_far, wire + later)
@@ -93,7 +93,7 @@ proof fn rest_has_header(
   options: WrapOptions,
   later: [u8],
 ) {
-  require format.is_wrapping(wire, payload, options), so_far is not :dropped
+  require format.is_wrapping(wire, payload, options), so_far is :nothing | :joined(_)
   decreases wire.size
 
   spec all = read_frames(format, limit, so_far, wire + later)
