@@ -79,8 +79,17 @@ pub fn Decoder.max_message_size(self) -> Size { @joiner.limit }
 pub fn Decoder.set_max_message_size(edit self, max_message_size: Size) -> TooLarge? {
   claim @max_message_size() == max_message_size
 
-  // It needs the same bytes as before, and `finish` gives the same answer.
+  // It needs the same bytes as before, and `finish` gives the same answer, now and after any bytes.
   claim @future([]) == (old self).future([])
+  claim every later: Stream {
+    end_alike(
+      (old self).future(later.bytes),
+      @future(later.bytes),
+      if result is none { 0 } else { 1 },
+    )
+  } by {
+    decoders_end_alike(old self, self, later.bytes)
+  }
 
   // Between messages, it becomes just like a new decoder.
   claim if @future([]) is [:end(_, true)] {

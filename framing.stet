@@ -24,4 +24,5 @@ part varying_meaning
 part laws
 part proofs/lemmas
 part proofs/layouts
+part proofs/limits
 part proofs/varying

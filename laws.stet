@@ -146,3 +146,11 @@ pub spec fn awaits(all: [Outcome], missing: Int, should_be_clean: Bool) -> Bool 
 pub spec fn is_cut_short(all: [Outcome]) -> Bool {
   all.last() is some(:end(needed, false)) and needed > 0
 }
+
+// Whether two readings of a stream need the same bytes and agree on whether the end is clean. If it
+// is, the first also has just `extra` more events.
+pub spec fn end_alike(one: [Outcome], other: [Outcome], extra: Int) -> Bool {
+  one.last() is some(:end(_, is_clean))
+    and one.last() == other.last()
+    and (not is_clean or one.size == other.size + extra)
+}

@@ -24,6 +24,8 @@ pub spec fn read_stream(format: Format, limit: Int, stream: [u8]) -> [Outcome] {
 spec fn read_frames(format: Format, limit: Int, so_far: SoFar, stream: [u8]) -> [Outcome] {
   decreases (stream.size, 0)
 
+  claim result.last() is some(:end(_, _))
+
   end = format.extent(stream)
   if stream.size < end {
     return [:end(end - stream.size, stream.size == 0 and so_far is :nothing)]
@@ -64,6 +66,8 @@ spec fn read_payload(
 ) -> [Outcome] {
   require size >= 0
   decreases (stream.size, 1)
+
+  claim result.last() is some(:end(_, _))
 
   if stream.size < size { return [:end(size - stream.size, false)] }
   after = extended(so_far, stream[..size])

@@ -5,7 +5,7 @@ import ./framing {
   Decoder, Event, Format, Layout, MoreBit, Outcome, WrapOptions, base_128_number, comes_with,
   has_no_event, header_is_read, message_is_read, outcome, outcome_if_any, outcomes, read_stream,
   reads_join, reports, is_cut_short, frame_is_carried, too_few_bytes_are_cut_short,
-  unfinished_message_is_awaited,
+  unfinished_message_is_awaited, end_alike,
 }
 
 // All that a caller can see of a decoder after it has read some chunks.
@@ -197,6 +197,36 @@ pub fn feed_to_message_end(edit decoder: Decoder, bytes: [u8], buffer_size: Buff
   }
 
   at
+}
+
+pub type Step = feed(Size) | set_limit(Size)
+
+// Whatever the bytes are, and wherever the limit changes, a decoder ends up where it would have
+// with no change. If that's a clean end, it has given as many events. What the steps leave is fed
+// last.
+pub fn feed_with_changes(edit decoder: Decoder, stream: [u8], steps: [Step]) -> List<Event> {
+  claim decoder.future([]).size == 1
+  claim end_alike((old decoder).future(stream), decoder.future([]), result.size)
+
+  var events = List<Event>(), at = 0
+  for step in steps {
+    invariant end_alike((old decoder).future(stream), decoder.future(stream[at..]), events.size)
+
+    match step {
+      :feed(size) => {
+        end = min(at + size, stream.size)
+        prove stream[at..] == stream[at..end] + stream[end..]
+        events.append(decoder.feed(stream[at..end]))
+        at = end
+      }
+      :set_limit(limit) => if decoder.set_max_message_size(limit) is some(skipped) {
+        events.push(:too_large(skipped))
+      }
+    }
+  }
+
+  events.append(decoder.feed(stream[at..]))
+  events
 }
 
 // From a layout alone: a whole message that a peer framed as the layout says is reported rightly.
