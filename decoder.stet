@@ -61,6 +61,7 @@ pub type Decoder {
 // The limit is on a message's payload, with all of its parts joined. It has no default, since it's
 // how much memory you let the peer take.
 pub fn Decoder.new(format: Format, max_message_size: Size) -> Decoder {
+  claim result.max_message_size() == max_message_size
   claim every stream: [u8] {
     result.future(stream) == read_stream(format, max_message_size, stream)
   }
@@ -124,6 +125,7 @@ pub fn Decoder.set_max_message_size(edit self, max_message_size: Size) -> TooLar
 pub fn Decoder.feed(edit self, chunk: [u8]) -> List<Event> {
   claim terminates
   claim (old self).reads(chunk, outcomes(result), self)
+  claim every event in result { @allows(event) }
 
   var events = List<Event>(), at = 0
   while at < chunk.size {
@@ -157,6 +159,7 @@ pub fn Decoder.feed(edit self, chunk: [u8]) -> List<Event> {
 pub fn Decoder.feed_until_event(edit self, chunk: [u8]) -> (Size, Event?) {
   claim terminates
   claim if result.1 is none { result.0 == chunk.size } else { 0 < result.0 <= chunk.size }
+  claim if result.1 is some(event) { @allows(event) }
 
   // The bytes that it used give just this event, and one byte fewer gives none.
   claim (old self).reads(chunk[..result.0], outcome_if_any(result.1), self)
@@ -238,6 +241,7 @@ fn Decoder.accept(edit self, bytes: [u8]) -> Event? {
   proved require 0 < bytes.size <= @step_size()
 
   claim (old self).reads(bytes, outcome_if_any(result), self)
+  claim if result is some(event) { @allows(event) }
 
   proof extent_is_kept(@format, @header, @header + bytes)
   prove every later: Stream {

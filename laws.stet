@@ -94,6 +94,16 @@ pub proof fn too_few_bytes_are_cut_short(decoder: Decoder, bytes: [u8], arrived:
   extent_is_kept(decoder.format, so_far, decoder.header + bytes[..bytes.size - 1])
 }
 
+// All that a limit does to the next message is to have it reported in place of being delivered.
+pub proof fn next_message_is_judged(decoder: Decoder, stream: [u8]) {
+  spec unlimited = decoder.unlimited_future(stream)
+  claim is_judged(decoder.future(stream), unlimited, decoder.max_message_size())
+  claim if unlimited is [:message(_, payload), ..] { decoder.announced_so_far() <= payload.size }
+
+  (so_far, rest) = decoder.at_next_header(stream)
+  frames_are_judged(decoder.format, decoder.joiner.limit, so_far, rest)
+}
+
 // A frame that's a whole message by a layout is one by its format.
 pub proof fn frame_is_carried(format: Format, layout: Layout, frame: [u8]) {
   spec end = layout.extent(frame)
@@ -153,4 +163,13 @@ pub spec fn end_alike(one: [Outcome], other: [Outcome], extra: Int) -> Bool {
   one.last() is some(:end(_, is_clean))
     and one.last() == other.last()
     and (not is_clean or one.size == other.size + extra)
+}
+
+// Whether a limit has done right by the message that would come first without it.
+pub spec fn is_judged(limited: [Outcome], unlimited: [Outcome], limit: Int) -> Bool {
+  match unlimited {
+    [:message(_, payload), ..] if payload.size <= limit => limited.first() == unlimited.first()
+    [:message(_, _) | :too_large(_, _), ..] => limited is [:too_large(_, _), ..]
+    else => true
+  }
 }

@@ -190,6 +190,12 @@ pub spec fn Decoder.future_under(self, limit: Int, stream: [u8]) -> [Outcome] {
   }
 }
 
+const highest_limit = 1 << 56
+
+pub spec fn Decoder.unlimited_future(self, stream: [u8]) -> [Outcome] {
+  @future_under(highest_limit, stream)
+}
+
 spec fn Decoder.so_far(self) -> SoFar {
   match @joiner.progress {
     :between_messages => :nothing
@@ -205,12 +211,20 @@ pub spec fn Decoder.announced_so_far(self) -> Int {
 }
 
 // Whether these bytes give these events, and leave `after` to report the rest, whatever follows.
+// If there's no event, nothing has been lost that a higher limit would deliver.
 pub spec fn Decoder.reads(self, bytes: [u8], events: [Outcome], after: Decoder) -> Bool {
   opaque
 
   every later: Stream {
     @future(bytes + later.bytes) == events + after.future(later.bytes)
+      and (events.size > 0
+        or @unlimited_future(bytes + later.bytes) == after.unlimited_future(later.bytes))
   }
+}
+
+// No message is delivered that's over the limit in force, whatever that was when it began.
+pub spec fn Decoder.allows(self, event: Event) -> Bool {
+  if event is :message(message) { message.payload.size <= @max_message_size() } else { true }
 }
 
 // An `every` over `[u8]` only covers what fits in a machine, which two chunks together may not.

@@ -5,7 +5,7 @@ import ./framing {
   Decoder, Event, Format, Layout, MoreBit, Outcome, WrapOptions, base_128_number, comes_with,
   has_no_event, header_is_read, message_is_read, outcome, outcome_if_any, outcomes, read_stream,
   reads_join, reports, is_cut_short, frame_is_carried, too_few_bytes_are_cut_short,
-  unfinished_message_is_awaited, end_alike,
+  unfinished_message_is_awaited, end_alike, next_message_is_judged, is_judged,
 }
 
 // All that a caller can see of a decoder after it has read some chunks.
@@ -208,25 +208,107 @@ pub fn feed_with_changes(edit decoder: Decoder, stream: [u8], steps: [Step]) -> 
   claim decoder.future([]).size == 1
   claim end_alike((old decoder).future(stream), decoder.future([]), result.size)
 
+  // The first message is delivered whole, unless it's reported for being over one of the limits.
+  spec unlimited = (old decoder).unlimited_future(stream)
+  spec lowest = lowest_limit((old decoder).max_message_size(), steps)
+  claim if unlimited is [:message(_, payload), ..] {
+    starts_with_event_for(outcomes(result), payload, lowest)
+  }
+
   var events = List<Event>(), at = 0
   for step in steps {
     invariant end_alike((old decoder).future(stream), decoder.future(stream[at..]), events.size)
+    invariant lowest <= decoder.max_message_size()
+    invariant if unlimited is [:message(_, payload), ..] {
+      all = if events.is_empty() {
+        decoder.unlimited_future(stream[at..])
+      } else {
+        outcomes(events)
+      }
 
-    match step {
-      :feed(size) => {
-        end = min(at + size, stream.size)
-        prove stream[at..] == stream[at..end] + stream[end..]
-        events.append(decoder.feed(stream[at..end]))
-        at = end
-      }
-      :set_limit(limit) => if decoder.set_max_message_size(limit) is some(skipped) {
-        events.push(:too_large(skipped))
-      }
+      starts_with_event_for(all, payload, lowest)
     }
+
+    (used, found) = take_step(edit decoder, stream[at..], step)
+    events.append(found)
+    at += used
   }
 
-  events.append(decoder.feed(stream[at..]))
+  events.append(take_step(edit decoder, stream[at..], :feed(stream.size)).1)
   events
+}
+
+// Returns how many of the stream's remaining bytes the step used, and its events.
+fn take_step(edit decoder: Decoder, rest: [u8], step: Step) -> (Size, List<Event>) {
+  spec before = (old decoder).max_message_size()
+  claim match step {
+    :feed(size) => result.0 == min(size, rest.size) and decoder.max_message_size() == before
+    :set_limit(limit) => result.0 == 0 and decoder.max_message_size() == limit
+  }
+
+  claim end_alike((old decoder).future(rest), decoder.future(rest[result.0..]), result.1.size)
+
+  // The next message is either left as it was, or judged by the limit.
+  spec unlimited = (old decoder).unlimited_future(rest)
+  claim if result.1.is_empty() {
+    after = decoder.unlimited_future(rest[result.0..])
+    after == unlimited or is_judged(after, unlimited, decoder.max_message_size())
+  } else {
+    is_judged(outcomes(result.1), unlimited, decoder.max_message_size())
+  }
+
+  proof next_message_is_judged(decoder, rest)
+  match step {
+    :feed(size) => {
+      used = min(size, rest.size)
+      prove rest == rest[..used] + rest[used..]
+      (used, decoder.feed(rest[..used]))
+    }
+    :set_limit(limit) => {
+      skipped = decoder.set_max_message_size(limit) else return (0, [])
+      (0, [:too_large(skipped)])
+    }
+  }
+}
+
+pub spec fn lowest_limit(first: Int, steps: [Step]) -> Int {
+  claim result <= first
+  claim every step in steps {
+    if step is :set_limit(limit) { result <= limit }
+  }
+
+  last = steps.last() else return first
+  earlier = lowest_limit(first, steps[..steps.size - 1])
+  if last is :set_limit(limit) { min(earlier, limit) } else { earlier }
+}
+
+pub spec fn starts_with_event_for(all: [Outcome], sent: [u8], lowest: Int) -> Bool {
+  match all {
+    [:message(_, payload), ..] => payload == sent
+    [:too_large(_, _), ..] => lowest < sent.size
+    else => false
+  }
+}
+
+// However the limit changes while a message arrives, it gives exactly one event, and the end is
+// clean. That's its whole payload, unless it's reported for being over one of the limits.
+pub fn receive_with_changes(
+  format: Format,
+  limit: Size,
+  wire: [u8],
+  payload: [u8],
+  steps: [Step],
+) -> (List<Event>, Decoder) {
+  proved require format.carries(wire, payload)
+
+  claim result.0.size == 1 and result.1.future([]) is [:end(_, true)]
+  claim starts_with_event_for(outcomes(result.0), payload, lowest_limit(limit, steps))
+
+  var decoder = Decoder(format, limit)
+  proof message_is_read(format, limit, wire, payload, [])
+  proof message_is_read(format, 1 << 56, wire, payload, [])
+  events = feed_with_changes(edit decoder, wire, steps)
+  (events, decoder)
 }
 
 // From a layout alone: a whole message that a peer framed as the layout says is reported rightly.

@@ -49,6 +49,28 @@ proof fn frames_end_alike(
   }
 }
 
+// `next_message_is_judged`, from the start of a header.
+proof fn frames_are_judged(format: Format, limit: Size, so_far: SoFar, stream: [u8]) {
+  decreases stream.size
+
+  spec held = if so_far is :joined(payload) { payload.size } else { 0 }
+  spec unlimited = read_frames(format, highest_limit, so_far, stream)
+  spec limited = read_frames(format, limit, so_far, stream)
+  claim if unlimited is [:message(_, payload), ..] { held <= payload.size }
+  claim if held <= limit { is_judged(limited, unlimited, limit) }
+
+  end = format.extent(stream)
+  if stream.size < end { return }
+  size = format.announced_size(stream[..end])
+  if not (0 <= size <= stream.size - end) { return }
+  (part, rest) = (stream[end..][..size], stream[end..][size..])
+  if format.marks_last_part(stream[..end]) {
+    frames_are_judged(format, limit, :nothing, rest)
+  } else {
+    frames_are_judged(format, limit, after_part(so_far, part, highest_limit), rest)
+  }
+}
+
 // What the message has come to once any payload that's being read is over, and the stream from
 // there.
 spec fn Decoder.at_next_header(self, stream: [u8]) -> (SoFar, [u8]) {
