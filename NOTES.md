@@ -4,7 +4,7 @@
 - **Does "counts itself" mean the length field, or the whole header?** Real protocols do both, so `Counts` offers both.
 - **Is the size limit for a part, or for the joined message?** It's for the joined payload, without headers, since that's what is buffered. A message of exactly the limit is delivered.
 - **Which header does a message in several parts come with?** Its last part's. Keeping the first one as well would take a second header's worth of buffer.
-- **Does the bound on buffered bytes cover the peak during a call?** It's taken to mean what a decoder holds between calls. A growing buffer may briefly keep its old block, and returned events are the caller's. Avoiding the first would mean reserving memory on a header's word alone.
+- **Does the bound on buffered bytes cover the peak during a call?** It's taken to mean what a decoder holds between calls. A buffer that grows or is trimmed may briefly keep its old block, and returned events are the caller's. Avoiding the first would mean reserving memory on a header's word alone.
 - **What becomes of a partly read message if the limit is lowered below what its headers have announced?** A partly read message is meant to carry on, but this one can't without breaking rule 3 or 4, so those win: its payload is freed at once, and it's reported once and skipped. Letting it finish would let a peer keep the old limit's worth of memory for as long as it liked.
 
 ## Rules that must always hold

@@ -73,12 +73,42 @@ Only the length can vary in size, and not a header's other fields. The decoder d
 | `decoder.feed_until_event(chunk)` | Stops at the byte that completes the first event, and returns `(bytes_used, event?)`. Use it to take one message at a time, or to switch protocols. |
 | `decoder.needed()` | Says the fewest bytes that could complete the current header or frame. The peer chooses that number, so read at most a buffer's worth at a time. It's 0 after a `:bad_length`, so stop reading then. |
 | `decoder.buffered()` | Says how many bytes the decoder holds. |
+| `decoder.max_message_size()` | Says what its limit is. |
+| `decoder.set_max_message_size(limit)` | Changes the limit at once. It returns a `TooLarge` if that drops a message whose payload was being read (see below). |
 | `decoder.finish()` | Fails with `:cut_short` or `:bad_length` unless the stream is between two messages. |
 
 The size limit is on a message's joined payload. A message is reported as `:too_large` as soon as a header takes it over the limit, so you can hang up if you'd rather not wait while it's skipped. The end of a skipped message is no event, so `feed_until_event` reads on past it. To switch protocols there, give `feed_until_event` at most what's `needed()`, for as long as `finish()` fails with `:cut_short`. It then succeeds, or fails with `:bad_length` if a later part had one. `feed_to_message_end` in proved.stet is that loop.
 
+## Changing the limit
+You can set a decoder's limit at any point in the stream, as often as you like. The decoder keeps its place, and each header that's completed from then on is judged by the new limit, along with its message's earlier parts. A message that's being skipped stays skipped, and a bad length stays final.
+
+**To raise it after a sign-in,** take one event at a time with `feed_until_event`, and set the limit before you pass in the rest of the read. `feed` would already have judged the whole read by the old limit.
+
+```stet
+fn read_chunk(edit decoder: Decoder, chunk: [u8]) -> List<Event> {
+  var events = List<Event>(), at = 0
+  while at < chunk.size {
+    (used, found) = decoder.feed_until_event(chunk[at..])
+    at += used
+    event = found else break
+    events.push(event)
+    if event is :message(message) and is_valid_sign_in(message) {
+      _ = decoder.set_max_message_size(1 << 20)  // Between messages, there's nothing to drop.
+    }
+  }
+
+  events
+}
+```
+
+**If you lower it partway through a message,** that message carries on if what its headers have announced so far is within the new limit. Otherwise its payload is freed at once, and it's skipped, even if you raise the limit again. It's reported once, with a whole header:
+- In a part's payload, `set_max_message_size` returns the `TooLarge`, and `feed` doesn't repeat it. So handle that result as you would a `:too_large`.
+- Between two parts, or inside a later part's header, you get the usual `:too_large` when that header is complete.
+
+To let the current message finish under the old limit, wait for its event, and set the limit then.
+
 ## What's proved
-These hold for every layout and limit.
+These hold for every layout and limit. Those on receiving are about a limit that stays the same, apart from the bound on the bytes held.
 
 **Layouts**
 - A layout is refused just when its `length_size` is out of range for its form, its length or its bit is outside the header, its widest header would be over 2^56 bytes, its bit is in a length that varies, or its length at its widest can't count a byte of payload. The error names the first problem.
@@ -93,6 +123,13 @@ These hold for every layout and limit.
 - A decoder never holds more bytes than its limit plus one header, the widest that the layout allows. It holds at most a header while it skips, and nothing between messages or after a bad length. That counts bytes, and not the memory that's reserved for them.
 - Partway through a message, it needs at least one byte and no more than the rest of that message, and the end isn't clean. Between messages it is. `finish` fails with `:bad_length` just when the stream had one.
 
+**Changing the limit**
+- Whatever the bytes are and wherever the limit changes, what's needed and whether the end is clean are as they would have been with no change. At a clean end, so is the number of events.
+- After a change between messages, the rest of the stream is read as a new decoder with that limit would read it.
+- A partly read message that fits the new limit keeps its bytes, and later headers are judged by that limit. One that doesn't fit is dropped and reported as above, and one that's being skipped stays so.
+- However the limit changes while a message arrives, it gives exactly one event. That's its whole payload, or `:too_large`, which it only gets if it's over one of those limits.
+- No message is delivered that's over the limit in force, and the bound on the bytes held is by that limit, from the moment that it's set.
+
 **Sending**
 - Each part but the last has as much payload as the length and `max_part_size` allow, and the last has the rest. So only an empty message gets an empty frame.
 - Every length is as narrow as it can be: no shorter header announces the same payload.
@@ -104,8 +141,8 @@ These hold for every layout and limit.
 The proofs stop at three definitions, which are for a person to check: layout_meaning.stet says what a layout means, varying_meaning.stet what a length that varies does, and meaning.stet what a stream and a wrapping do. laws.stet and proved.stet state the laws that span several calls.
 
 ## What's only tested
-- That those definitions are what real peers do. The tests have frames of the protocols above, written by hand and not captured, and compare generated layouts and streams with a plain reader, and for lengths that vary, a plain writer.
-- The memory that a decoder reserves. tests/memory.tests measures the heap between calls, in native code. (JavaScript builds may reserve more.) The heap stays within the limit plus one header, as the allocator rounds them, grows only as bytes arrive, and is all freed after each message. The function that chooses a buffer's next size is proved to stay within twice its bytes and the bound that it's given, but what's done with that size is only tested.
-- Real sizes. test/large.stet reads 5 million small messages (about 30 ns each when built, or 60 if the length varies), joins 100 MiB from a million parts, skips 8 GiB, and measures the heap at a limit of 33 MiB. It also delivers MQTT's largest frame, and skips LDAP's.
+- That those definitions are what real peers do. The tests have frames of the protocols above, written by hand and not captured, and compare generated layouts, streams and changes of limit with a plain reader, and for lengths that vary, a plain writer.
+- The memory that a decoder reserves. tests/memory.tests measures the heap between calls, in native code. (JavaScript builds may reserve more.) The heap stays within the limit plus one header, as the allocator rounds them, grows only as bytes arrive, and is all freed after each message. It's within a lower limit as soon as that's set, and a limit that's set after every byte seldom copies the buffer. The function that chooses a buffer's next size is proved to stay within twice its bytes and the bound that it's given, but what's done with that size is only tested.
+- Real sizes. test/large.stet reads 5 million small messages (about 30 ns each when built, or 60 if the length varies), joins 100 MiB from a million parts, skips 8 GiB, and measures the heap at a limit of 33 MiB, and under one that falls 100,000 times. It also delivers MQTT's largest frame, and skips LDAP's.
 
-Nothing bounds the peak during a call. A buffer that grows may keep its old block until its bytes have moved, and the limit doesn't count the events that `feed` returns. Those take about 75 bytes each, even for an empty message, so keep chunks small, or take one at a time with `feed_until_event`.
+Nothing bounds the peak during a call. A buffer that grows, or is trimmed for a lower limit, may keep its old block until its bytes have moved, and the limit doesn't count the events that `feed` returns. Those take about 75 bytes each, even for an empty message, so keep chunks small, or take one at a time with `feed_until_event`.
