@@ -134,6 +134,8 @@ pub fn Decoder.feed(edit self, chunk: [u8]) -> List<Event> {
 
     spec before = self
     (used, event) = @feed_until_event(chunk[at..])
+
+    // Reading the earlier bytes and then these is reading all of them.
     proof reads_join(
       old self,
       before,

@@ -99,7 +99,6 @@ fn Format.write_varying_header(self, edit header: [u8], width: Width, frame: Fra
   }
 
   proof field_is_read(@varying(), header, width, Int(number))
-  proof unfold @extent(header)
 }
 
 // The narrowest width at which the length can count this much payload.
