@@ -17,3 +17,27 @@
 - The peak during a call isn't bounded. A growing buffer passed the limit by up to about 2 MiB, at a limit of 4 MiB. One `feed` of 1 MiB of empty one-byte frames returned 74 MiB of events, which `feed_until_event` avoids.
 - Any number of empty parts is allowed, so only the caller's deadline ends a message that a peer keeps open. A cap on parts would be a limit that the spec doesn't give.
 - The end of a skipped message is no event, so a caller who switches protocols there needs the README's loop. That loop could be a method of `Decoder`.
+
+## 2027-01-06: second review, after varying lengths and changing limits
+**Tried**, from a separate project that added the package, in an optimized build
+- 100,000 random layouts of all three forms, with 1.7 million calls, against answers that Python built along with each stream. They had padded, malformed and huge lengths, empty parts and chunks, relayed headers, and limits set at any byte, which dropped about 16,000 messages. No event, wrapping, `needed`, `buffered` or `finish` differed.
+- The time for one large message under several ways of moving the limit, and for 5 million small ones with a change after each.
+- The heap of a decoder that's copied, and of one whose limit is lowered.
+- Not tried: real peers and JavaScript builds.
+
+**Bugs, not fixed.** Neither gives a wrong message.
+1. **A limit that follows what a decoder holds makes a message in parts take minutes.** A server might set one to share out its free memory.
+   - Input: with the ONC RPC layout, wrap 200 MiB with a `max_part_size` of 4092, and feed it 4096 bytes at a time. Set the limit to 2^30 before each read, and to `buffered() + 65536` after it. The message always fits.
+   - Right answer: about the 0.06 s that it takes with a steady limit. README.md says to set the limit "as often as you like", and that a limit that's set after every byte seldom copies the buffer.
+   - What it did: it took 148 s. It's quadratic, with 9 s for 50 MiB and 36 s for 100.
+   - One change before each read, to `buffered() + 4096` plus a random 0 to 1 MiB, took 141 s. With `buffered()` plus 1 to 8 MiB, it took 10 s. A limit that only rises, or that never goes below the whole message's size, took under a second.
+2. **A decoder that's copied partway through a message goes on to take nearly twice its limit.**
+   - Input: with the MQTT layout and a limit of 1,000,000, wrap a payload of that size. Feed the first 900,000 bytes, 4096 at a time, to a decoder in a list. Replace the list by `decoders.filter(d => d.needed() > 0)`, as a server would to drop its broken connections. Then feed all but the last byte.
+   - Right answer: about 1,003,000 bytes of heap between calls, as without the `filter`. README.md and NOTES.md say that reserved memory stops at the limit plus one header.
+   - What it did: it held 1,803,096, with the original gone, and setting the limit again freed none. At a limit of 33 MiB, copied just after 32, it held 64 MiB. `buffered()` doesn't show this, and the build gave no warning of the copy.
+
+**For the owner to decide.** Each was tried. The first review's list still stands.
+- Lowering the limit because memory is short can be what runs out of it. In a task with 100 MiB, a decoder with a limit of 64 MiB was fed 33 parts of 1 MiB. Left alone, it delivered the message. Setting its limit to 48 MiB asked for 40.5 MiB on top of the 64 in use, and the task was stopped. README.md does say that the peak isn't bounded, but short memory is one of the ticket's reasons for lowering a limit.
+- A lower limit drops a partly read message that no longer fits, though the ticket says that it carries on (the open question in NOTES.md). With a one-byte length, feed `05 61`, set the limit to 4 and feed the rest. `feed` gives no event and the end is clean, so a caller who copies the README's `_ =` to such a place loses the message without a sign. Leaving out the `_ =` is a compile error.
+- A message that's dropped between parts is reported late, or never. With a one-byte length and bit 7 for parts, feed `82 61 62` and set the limit to 1. If the stream ends there, it's only cut short. If the limit goes back to 100, `00` gives too large with a size of 2, which is under the limit by then.
+- A limit over 2^56, such as `Int.max_value()` from a setting that means "no limit", panics in the caller's code.
