@@ -108,26 +108,27 @@ fn read_chunk(edit decoder: Decoder, chunk: [u8]) -> List<Event> {
 To let the current message finish under the old limit, wait for its event, and set the limit then.
 
 ## What's proved
-These hold for every layout and limit. Those on receiving are about a limit that stays the same, apart from the bound on the bytes held.
+These hold for every layout and limit.
 
 **Layouts**
 - A layout is refused just when its `length_size` is out of range for its form, its length or its bit is outside the header, its widest header would be over 2^56 bytes, its bit is in a length that varies, or its length at its widest can't count a byte of payload. The error names the first problem.
 - Any other layout gives a `Format` that reads and writes the length and the bit as the tables above say. For the seven protocols above, the payload's size is also proved equal to that protocol's own formula, for every header.
 
-**Receiving**
+**Receiving, while the limit stays the same**
 - The events, what's needed and whether the end is clean depend only on the stream, and not on how it's cut into chunks.
 - A message that was wrapped, or split into parts in any other way and with any widths that are allowed, gives exactly one event: its payload if it's within the limit, and `:too_large` if it isn't. What follows it is read as if the stream began there.
-- Partway through a header, it needs the fewest bytes that could complete it. A malformed length is reported at the first byte that shows it.
+- Partway through a header, a decoder needs the fewest bytes that could complete it. A malformed length is reported at the first byte that shows it.
 - `feed_until_event` stops at the very byte that completes the event, however the stream is cut. After a message that's within the limit, it has used all of that message's bytes, and none that follow.
-- The loop above for the rest of a skipped message always ends, and reads no byte past that message or a bad length in it.
+- The loop under Calls for the rest of a skipped message stops exactly at that message's end, or at a bad length in it, unless the bytes run out first.
 - A decoder never holds more bytes than its limit plus one header, the widest that the layout allows. It holds at most a header while it skips, and nothing between messages or after a bad length. That counts bytes, and not the memory that's reserved for them.
-- Partway through a message, it needs at least one byte and no more than the rest of that message, and the end isn't clean. Between messages it is. `finish` fails with `:bad_length` just when the stream had one.
+- Partway through a message, a decoder needs at least one byte and no more than the rest of that message, and the end isn't clean. Between messages it is. `finish` fails with `:bad_length` just when the stream had one.
 
-**Changing the limit**
+**Changing the limit.** In these rules, a `TooLarge` that `set_max_message_size` returns counts as an event. If you discard it, nothing else tells you that the message was dropped.
 - Whatever the bytes are and wherever the limit changes, what's needed and whether the end is clean are as they would have been with no change. At a clean end, so is the number of events.
 - After a change between messages, the rest of the stream is read as a new decoder with that limit would read it.
-- A partly read message that fits the new limit keeps its bytes, and later headers are judged by that limit. One that doesn't fit is dropped and reported as above, and one that's being skipped stays so.
-- However the limit changes while a message arrives, it gives exactly one event. That's its whole payload, or `:too_large`, which it only gets if it's over one of those limits.
+- A partly read message that fits the new limit keeps its bytes, and later headers are judged by that limit. A message that's being skipped stays skipped.
+- A partly read message that doesn't fit is dropped, and reported at once if a part's payload was being read. Otherwise it's reported at the next part's header, so not at all if the stream ends first or that header has a bad length.
+- A message that arrives in full gives exactly one event, however the limit changes meanwhile. That's its whole payload, or `:too_large`, which it only gets if it's over one of those limits.
 - No message is delivered that's over the limit in force, and the bound on the bytes held is by that limit, from the moment that it's set.
 
 **Sending**
@@ -136,13 +137,15 @@ These hold for every layout and limit. Those on receiving are about a limit that
 - Every part's header has the bytes that you gave and then zeros, apart from the length and the bit. Those reach the receiver with the message, or with its `:too_large`.
 - Wrapping fails just when the given header bytes have a malformed length or run past their header's end, or the payload needs parts and the format has none. The error says which, and nothing is appended.
 
-**No call panics or loops forever,** whatever the bytes are. Running out of memory isn't covered, and nor is time. A peer can keep a message open forever with empty parts, so give your reads a deadline. A negative limit or number in a layout, or a `max_part_size` below 1, is outside its type, and can panic in your own code, so check one that comes from a setting.
+**No call panics or loops forever,** whatever the bytes are. Running out of memory isn't covered, and nor is time. A peer can keep a message open forever with empty parts, so give your reads a deadline.
+
+A limit or a number in a layout has to be from 0 to 2^56, and a `max_part_size` at least 1. Any other value can panic in your own code, so check one that comes from a setting. For no limit, use `1 << 56`, and not `Int.max_value()`.
 
 The proofs stop at three definitions, which are for a person to check: layout_meaning.stet says what a layout means, varying_meaning.stet what a length that varies does, and meaning.stet what a stream and a wrapping do. laws.stet and proved.stet state the laws that span several calls.
 
 ## What's only tested
 - That those definitions are what real peers do. The tests have frames of the protocols above, written by hand and not captured, and compare generated layouts, streams and changes of limit with a plain reader, and for lengths that vary, a plain writer.
-- The memory that a decoder reserves. tests/memory.tests measures the heap between calls, in native code. (JavaScript builds may reserve more.) The heap stays within the limit plus one header, as the allocator rounds them, grows only as bytes arrive, and is all freed after each message. It's within a lower limit as soon as that's set, and a limit that's set after every byte seldom copies the buffer. The function that chooses a buffer's next size is proved to stay within twice its bytes and the bound that it's given, but what's done with that size is only tested.
+- The memory that a decoder reserves. tests/memory.tests measures the heap between calls, in native code. (JavaScript builds may reserve more.) The heap stays within the limit plus one header, as the allocator rounds them, grows only as bytes arrive, and is all freed after each message. It's within a lower limit as soon as that's set, and a limit that's set after every byte seldom copies the buffer. The function that chooses a buffer's next size is proved to stay within twice its bytes and the bound that it's given, but what's done with that size is only tested. These tests miss two known bugs, which REVIEWS.md describes: a decoder that's copied partway through a message can take twice its limit, and a limit that keeps moving up and down just above `buffered()` makes a large message in parts very slow.
 - Real sizes. test/large.stet reads 5 million small messages (about 30 ns each when built, or 60 if the length varies), joins 100 MiB from a million parts, skips 8 GiB, and measures the heap at a limit of 33 MiB, and under one that falls 100,000 times. It also delivers MQTT's largest frame, and skips LDAP's.
 
 Nothing bounds the peak during a call. A buffer that grows, or is trimmed for a lower limit, may keep its old block until its bytes have moved, and the limit doesn't count the events that `feed` returns. Those take about 75 bytes each, even for an empty message, so keep chunks small, or take one at a time with `feed_until_event`.
