@@ -41,3 +41,29 @@
 - A lower limit drops a partly read message that no longer fits, though the ticket says that it carries on (the open question in NOTES.md). With a one-byte length, feed `05 61`, set the limit to 4 and feed the rest. `feed` gives no event and the end is clean, so a caller who copies the README's `_ =` to such a place loses the message without a sign. Leaving out the `_ =` is a compile error.
 - A message that's dropped between parts is reported late, or never. With a one-byte length and bit 7 for parts, feed `82 61 62` and set the limit to 1. If the stream ends there, it's only cut short. If the limit goes back to 100, `00` gives too large with a size of 2, which is under the limit by then.
 - A limit over 2^56, such as `Int.max_value()` from a setting that means "no limit", panics in the caller's code.
+
+## 2027-01-06: third review, of what the second left out
+The code is the same, so the second review's bugs are still open.
+
+**Tried**, from separate projects that added the package
+- Releasing the README's example under each `must` line about panics or loops, against this version and three earlier ones. `stet prove deps` passes in a user's project.
+- JavaScript, by `stet run --js`, and a native build: 20,000 random layouts and 374,000 steps, against answers that Python built with each stream. They had lengths around 2^31, 2^32, 2^53, 2^63 and 2^64, limits up to 2^56, and decoders that were copied or put back to an earlier copy. No answer differed.
+- A real `curl` as an MQTT and an LDAP peer, on loopback, with the README's way of raising the limit. A 70 kB request was delivered after a sign-in and skipped without one, and the next was read either way. `curl` accepted wrapped replies of 20 kB.
+- Eight kinds of stream under a steady limit, against the package before limits could change. They took 0.89 to 1.04 times as long.
+- The time and heap of wrapping, the heap of messages that a caller keeps, 200 decoders fed in turn under rising limits, and dropping a message when memory is short.
+- Not tried: the memory that a JavaScript build reserves, and Wasm.
+
+**Bugs, not fixed.** Neither gives a wrong message.
+1. **A program that says `must not panic` or `must terminate` can no longer be released with this package.** Stet's guide advises the first for any file that reads outside bytes.
+   - Input: run `stet new user tool`, and in it `stet add DIR my/framing`. Remove the starter's code and tests. Make the README's first example src/main.stet, with `must not panic` after its import, and run `stet release`.
+   - Right answer: a release. README.md calls it proved that no call panics or loops forever. The same program is released under either line against the package at 6c3b016, before lengths could vary, and it only uses a fixed length.
+   - What it did: the release failed, with "`wrap` may panic" (varying.stet:29 and 5 other places) and "`feed` may panic" (decoder.stet:235 and 10 others). The sign-in example gets the same for `feed_until_event` and `set_max_message_size`. With `must terminate` instead, it failed at decoder.stet:131 and 171, with "Can't prove that this loop ends" and "Its author needs to fix it". Both lines already fail at 41761be.
+   - No panic or hang was seen, and a release passes with `must only panic explicitly` or with no such line. The package's own `stet prove` doesn't show this, even with both lines in demo/main.stet.
+2. **Lowering the limit to drop a message can run out of memory, instead of freeing it.** The second review's case was a message that carries on. Here nothing has to be kept.
+   - Input: in a task with 100 MiB, make an MQTT decoder with a limit of 64 MiB. Feed `30 80 80 80 20`, which announces 64 MiB, and then 40 MiB of payload, 64 KiB at a time. Set the limit to 48 MiB.
+   - Right answer: a `TooLarge` with the size 67,108,864, and the 64 MiB back. README.md says that the payload "is freed at once", and short memory is one of the ticket's reasons for lowering a limit. A limit of 0, or of a byte under 40 MiB, does just that. Left alone, the decoder delivers the message.
+   - What it did: it asked for 44 MiB more, and the task was stopped with no report. Limits of exactly 40 MiB and of a byte under 64 stopped it too. README.md does leave the peak unbounded for a buffer that's trimmed, but gives no reason to expect one for a message that's dropped.
+
+**For the owner to decide.** Each was tried. The earlier lists still stand.
+- README.md says to let the current message finish by waiting for its event, but one that's being skipped has already had it. With MQTT and a limit of 5, feed `30 06 01`, and wait. `02 03 04 05 06 30 05 01 02 03 04 05` then delivers the next message under the old limit, which after a sign-out is the large one. A decoder doesn't say that it's skipping: `needed`, `buffered` and `finish` answer the same after `30 06 01` as after `30 05`.
+- A message that's wrapped in parts can reserve twice its size. With the ONC RPC layout, 100 MiB in parts of 1 MiB came back holding 200 MiB of heap, and in one frame 100. No rule bounds a sender's memory.
