@@ -30,3 +30,18 @@ for lines in 'must not panic' 'must terminate' 'must not panic\nmust terminate';
   first_example "$lines" > src/main.stet
   expect_release "$(printf 'hello\nworld')"
 done
+
+# A release judges each call whatever it's passed, so making them all covers every user's program.
+every_call=$package/test/user/every_call.stet
+for name in $(sed -n 's/^pub \(inline \)\?fn \([A-Za-z]*\.\)\?\([a-z_0-9]*\).*/\3/p' \
+  $(grep -l '^part of framing\|^pub module' "$package"/*.stet)); do
+  [ "$name" = new ] || grep -q "$name(" "$every_call" || { echo "Nothing calls $name."; exit 1; }
+done
+
+sed 's|^import framing|import my/framing|' "$every_call" > src/main.stet
+expect_release 'true false 2 0
+5 4 2147483647
+true false 2 0
+5 2 268435455
+true false 2 0
+5 2 4294967295'
