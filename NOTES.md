@@ -19,6 +19,7 @@
 9. I get the same payloads whatever allowed widths a peer chooses for its lengths.
 10. Changing my limit never puts a decoder out of step with its stream.
 11. If I change my limit between messages, the rest of the stream is read just as a new decoder with that limit would read it.
+12. My program can say `must not panic` and `must terminate`, whichever calls and layouts it uses.
 
 ## Other rules
 - Empty messages and empty parts are allowed, and a message may have any number of parts.

@@ -137,7 +137,7 @@ These hold for every layout and limit.
 - Every part's header has the bytes that you gave and then zeros, apart from the length and the bit. Those reach the receiver with the message, or with its `:too_large`.
 - Wrapping fails just when the given header bytes have a malformed length or run past their header's end, or the payload needs parts and the format has none. The error says which, and nothing is appended.
 
-**No call panics or loops forever,** whatever the bytes are. Running out of memory isn't covered, and nor is time. A peer can keep a message open forever with empty parts, so give your reads a deadline.
+**No call panics or loops forever,** whatever the bytes are, so your program can say `must not panic` and `must terminate`. Running out of memory isn't covered, and nor is time. A peer can keep a message open forever with empty parts, so give your reads a deadline.
 
 A limit or a number in a layout has to be from 0 to 2^56, and a `max_part_size` at least 1. Any other value can panic in your own code, so check one that comes from a setting. For no limit, use `1 << 56`, and not `Int.max_value()`.
 
@@ -146,6 +146,7 @@ The proofs stop at three definitions, which are for a person to check: layout_me
 ## What's only tested
 - That those definitions are what real peers do. The tests have frames of the protocols above, written by hand and not captured, and compare generated layouts, streams and changes of limit with a plain reader, and for lengths that vary, a plain writer.
 - The memory that a decoder reserves. tests/memory.tests measures the heap between calls, in native code. (JavaScript builds may reserve more.) The heap stays within the limit plus one header, as the allocator rounds them, grows only as bytes arrive, and is all freed after each message. It's within a lower limit as soon as that's set, and a limit that's set after every byte seldom copies the buffer. The function that chooses a buffer's next size is proved to stay within twice its bytes and the bound that it's given, but what's done with that size is only tested. These tests miss two known bugs, which REVIEWS.md describes: a decoder that's copied partway through a message can take twice its limit, and a limit that keeps moving up and down just above `buffered()` makes a large message in parts very slow.
+- That a program with those two `must` lines can be released. test/release.sh releases the first example above, and a program that makes every call.
 - Real sizes. test/large.stet reads 5 million small messages (about 30 ns each when built, or 60 if the length varies), joins 100 MiB from a million parts, skips 8 GiB, and measures the heap at a limit of 33 MiB, and under one that falls 100,000 times. It also delivers MQTT's largest frame, and skips LDAP's.
 
 Nothing bounds the peak during a call. A buffer that grows, or is trimmed for a lower limit, may keep its old block until its bytes have moved, and the limit doesn't count the events that `feed` returns. Those take about 75 bytes each, even for an empty message, so keep chunks small, or take one at a time with `feed_until_event`.

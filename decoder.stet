@@ -45,13 +45,16 @@ pub type Decoder {
   header: List<u8> = [],  // As much of the current frame's header as has arrived.
   joiner: Joiner,
 }
-  claim @header.size <= @format.widest_header_size
+  where header.size <= format.widest_header_size,
+    match phase {
+      :in_header => header.size < format.measure_header(header)
+      :in_payload(rest) => rest.payload_size > 0 and not joiner.would_overflow(rest.payload_size)
+      :broken => true
+    }
   claim match @phase {
     :in_header => @header.size < @format.extent(@header)
-    :in_payload(rest) => @header.size == @format.extent(@header)
-      and rest.payload_size > 0
+    :in_payload(_) => @header.size == @format.extent(@header)
       and @joiner.progress is not :between_messages
-      and not @joiner.would_overflow(rest.payload_size)
       and @joiner.unreported is none
     :broken => @header.is_empty() and @joiner.payload.is_empty()
   }
@@ -240,7 +243,7 @@ inline fn Decoder.step_size(self) -> u64 {
 
 // Takes in some or all of the bytes of one step.
 fn Decoder.accept(edit self, bytes: [u8]) -> Event? {
-  proved require 0 < bytes.size <= @step_size()
+  require 0 < bytes.size <= @step_size()
 
   claim (old self).reads(bytes, outcome_if_any(result), self)
   claim if result is some(event) { @allows(event) }

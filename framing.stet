@@ -9,7 +9,9 @@
 pub module
 
 // The peer chooses every byte that's decoded, so no index or sum may be left to a run-time check,
-// and no loop to chance.
+// and no loop to chance. A user's release has to see that too, and it only goes by a `where`, a
+// plain `require` or a short claim that has no spec function in it. So some facts are stated that
+// way as well as by their meaning. test/release.sh fails if one is missing.
 must not panic
 must terminate
 

@@ -233,6 +233,7 @@ inline fn Format.next_stop(self, bytes: [u8]) -> Size {
 // Returns none if the header's length is malformed, or less than the header bytes that it has to
 // count.
 inline fn Format.read_header(self, header: [u8]) -> Frame? {
+  require @measure_header(header) <= header.size <= @widest_header_size
   proved require header.size == @extent(header)
 
   claim @says(header, result)
@@ -275,7 +276,7 @@ fn Format.write_fixed_header(self, edit header: [u8], frame: Frame) {
   var number = frame.payload_size + u64(@overhead)
   match @flag {
     :absent => {}
-    :in_length(place) => number = insert_bit(number, place, is_set)
+    :in_length(place) => number = insert_bit(number, @length_size, place, is_set)
     :in_byte(at, bit) => header[at] = set_bit(header[at], bit, is_set)
   }
 
@@ -297,10 +298,11 @@ fn remove_bit(number: u64, place: BitInLength) -> (u64, Bool) {
   (((number >> 1) & ~below) | (number & below), ((number >> place) & 1) == 1)
 }
 
-// Puts one bit into a number, and moves the higher ones up.
-fn insert_bit(number: u64, place: BitInLength, is_set: Bool) -> u64 {
-  require number < 1 << 63
+// Puts one bit into the number for a field of this size, and moves the higher ones up.
+fn insert_bit(number: u64, size: LengthSize, place: BitInLength, is_set: Bool) -> u64 {
+  require place < 8 * size, number <= u64.max_value() >> (65 - 8 * size)
 
+  claim result <= u64.max_value() >> (64 - 8 * size)
   claim without_bit(result, place) == number and has_bit(result, place) == is_set
 
   below = (u64(1) << place) - 1

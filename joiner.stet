@@ -12,8 +12,7 @@ type Joiner {
   // The size of a message that a lower limit has dropped, until the next header reports it. As a
   // case of `Progress`, it would slow down every message.
   unreported: Size? = none,
-}
-  claim @payload.size <= @limit
+} where payload.size <= limit
   claim @progress is :joining or @payload.is_empty()
   claim @progress is :skipping or @unreported is none
 
@@ -25,6 +24,8 @@ fn Joiner.would_overflow(self, more: u64) -> Bool {
 // If this part takes its message over the limit, drops the message and returns its size so far. It
 // also returns that for a message that's `unreported`.
 fn Joiner.start_part(edit self, size: u64) -> i128? {
+  claim not @would_overflow(size)
+
   if @progress is :skipping { return i128(try @unreported.take()) + i128(size) }
   if @would_overflow(size) {
     @progress = :skipping
@@ -57,6 +58,8 @@ fn Joiner.set_limit(edit self, limit: Size) {
 fn Joiner.add(edit self, bytes: [u8], rest: Frame) {
   require 0 < bytes.size <= rest.payload_size, not @would_overflow(rest.payload_size)
 
+  claim not @would_overflow(rest.payload_size - u64(bytes.size))
+
   if @progress is not :joining { return }
   if not @payload.is_empty() and bytes.size <= @room - @payload.size {
     @payload.extend(bytes)
@@ -79,6 +82,8 @@ fn Joiner.end_message(edit self) -> List<u8>? {
 // Returns how many bytes it then has room for.
 fn extend_within(edit buffer: List<u8>, bytes: [u8], most: Size) -> Size {
   require 0 < bytes.size <= most - buffer.size
+
+  claim buffer.size == old buffer.size + bytes.size
 
   // Most headers and payloads arrive whole, and a copy is quicker than reserving and appending.
   if bytes.size == most {

@@ -178,6 +178,11 @@ pub fn feed_to_message_end(edit decoder: Decoder, bytes: [u8], buffer_size: Buff
     count = Int(min(decoder.needed(), u64(min(buffer_size, bytes.size - at))))
     spec before = decoder
     (used, event) = decoder.feed_until_event(bytes[at..at + count])
+
+    // These are what the lemma below requires, which takes a long search to find all at once.
+    prove is_cut_short(before.future([]))
+    prove has_no_event(before.future(bytes[at..at + used]))
+      or has_no_event(before.future(bytes[at..at + used][..used - 1]))
     prove every sooner in at..at + used { is_cut_short((old decoder).future(bytes[..sooner])) } by {
       prove bytes[..sooner] == bytes[..at] + bytes[at..sooner]
       too_few_bytes_are_cut_short(before, bytes[at..at + used], sooner - at)

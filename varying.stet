@@ -11,6 +11,8 @@ data Span { width: Width, is_malformed: Bool }
 fn Format.measure_length(self, bytes: [u8]) -> Span {
   proved require @length_form is not :fixed
 
+  claim result.width <= @widest
+  claim result.is_malformed or result.width < 10 or (bytes.get(@length_at + 9) else 0) <= 1
   claim result.width == @width(bytes) and result.is_malformed == @is_malformed(bytes)
 
   if @length_form is :base_128 {
@@ -21,7 +23,7 @@ fn Format.measure_length(self, bytes: [u8]) -> Span {
 }
 
 fn Format.measure_varying_header(self, bytes: [u8]) -> Size {
-  proved require @length_form is not :fixed
+  require @length_form is not :fixed
 
   claim result == @extent(bytes)
 
@@ -30,7 +32,8 @@ fn Format.measure_varying_header(self, bytes: [u8]) -> Size {
 }
 
 fn Format.next_varying_stop(self, bytes: [u8]) -> Size {
-  proved require @length_form is not :fixed and not @is_malformed(bytes)
+  require @length_form is not :fixed, bytes.size < @measure_varying_header(bytes)
+  proved require not @is_malformed(bytes)
 
   claim result == @stop(bytes)
 
@@ -39,7 +42,8 @@ fn Format.next_varying_stop(self, bytes: [u8]) -> Size {
 }
 
 fn Format.read_varying_header(self, header: [u8]) -> Frame? {
-  proved require @length_form is not :fixed and header.size == @extent(header)
+  require @length_form is not :fixed, header.size >= @measure_varying_header(header)
+  proved require header.size == @extent(header)
 
   claim @says(header, result)
 
@@ -56,8 +60,9 @@ fn Format.read_varying_header(self, header: [u8]) -> Frame? {
 // Appends the given header bytes, filled out with zeros, with this frame's length and bit in place
 // of their own.
 fn Format.append_varying_header(self, edit wire: List<u8>, given: [u8], frame: Frame) {
-  proved require @length_form is not :fixed and @starts_header(given)
-  proved require frame.payload_size <= @max_frame_payload()
+  require @length_form is not :fixed, given.size <= @measure_varying_header(given)
+  require frame.payload_size <= @max_frame_payload()
+  proved require @starts_header(given)
 
   claim (old wire).is_prefix_of(wire) and @is_header_for(wire[old wire.size..], frame, given)
 
@@ -75,8 +80,8 @@ fn Format.append_varying_header(self, edit wire: List<u8>, given: [u8], frame: F
 
 // Sets the length and the bit for continued parts in a header that has room for this width.
 fn Format.write_varying_header(self, edit header: [u8], width: Width, frame: Frame) {
-  proved require @length_form is not :fixed and width <= @widest
-  proved require header.size == @header_size + width - 1 and frame.payload_size <= @room(width)
+  require @length_form is not :fixed, width <= @widest, header.size == @header_size + width - 1
+  require frame.payload_size + @overhead_at(width) <= max_length(@length_form, width, @flag)
 
   claim @width(header) == width and @announced_size(header) == frame.payload_size
   claim @marks_last_part(header) == (frame.is_last or @flag is :absent)
@@ -103,9 +108,11 @@ fn Format.write_varying_header(self, edit header: [u8], width: Width, frame: Fra
 
 // The narrowest width at which the length can count this much payload.
 fn Format.narrowest_width(self, payload_size: u64) -> Width {
-  proved require @length_form is not :fixed and payload_size <= @max_frame_payload()
+  require @length_form is not :fixed, payload_size <= @max_frame_payload()
 
-  claim result <= @widest and payload_size <= @room(result)
+  claim result <= @widest
+  claim payload_size <= @room(result)
+  claim payload_size + @overhead_at(result) <= max_length(@length_form, result, @flag)
   claim every narrower in 1..result { payload_size > @room(narrower) }
 
   for width in 1..@widest {
@@ -132,6 +139,8 @@ fn Format.moved(self, at: Size, width: Width) -> Int {
 // as soon as it can end.
 fn measure_base_128(bytes: [u8], at: Size, widest: Width) -> Span {
   spec length = Varying { form: :base_128, at, widest }
+  claim result.width <= widest
+  claim result.is_malformed or result.width < 10 or (bytes.get(at + 9) else 0) <= 1
   claim result.width == length.width(bytes) and result.is_malformed == length.is_malformed(bytes)
 
   proof base_128_fits(bytes, at, base_128_width(bytes, at, widest))
@@ -145,6 +154,7 @@ fn measure_base_128(bytes: [u8], at: Size, widest: Width) -> Span {
 }
 
 fn read_base_128(field: [u8]) -> u64 {
+  require field.size <= 9 or (field.size == 10 and field[9] <= 1)
   proved require base_128_number(field, 0, field.size) <= u64.max_value()
 
   claim result == base_128_number(field, 0, field.size)
@@ -152,6 +162,7 @@ fn read_base_128(field: [u8]) -> u64 {
   var number: u64 = 0
   for at, byte in reverse field {
     invariant number == base_128_number(field, at, field.size - at)
+    invariant if at == field.size { number == 0 } else { number <= u64.max_value() >> (7 * at) }
 
     proof higher_bytes_are_less(field, 0, at, field.size)
     number = 128 * number + u64(byte % 128)
@@ -161,7 +172,8 @@ fn read_base_128(field: [u8]) -> u64 {
 }
 
 fn write_base_128(edit field: [u8], number: u64) {
-  proved require 1 <= field.size <= 10 and number < 1 << (7 * field.size)
+  require 1 <= field.size <= 10
+  proved require number < 1 << (7 * field.size)
 
   claim spells(:base_128, field, Int(number))
 
@@ -175,6 +187,7 @@ fn write_base_128(edit field: [u8], number: u64) {
 // The first byte alone says how wide this form is, and whether it's malformed.
 fn measure_short_or_long(bytes: [u8], at: Size, widest: Width) -> Span {
   spec length = Varying { form: :short_or_long, at, widest }
+  claim result.width <= widest
   claim result.width == length.width(bytes) and result.is_malformed == length.is_malformed(bytes)
 
   first = bytes.get(at) else 0

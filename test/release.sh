@@ -32,7 +32,7 @@ for lines in 'must not panic' 'must terminate' 'must not panic\nmust terminate';
 done
 
 # A release judges each call whatever it's passed, so making them all covers every user's program.
-every_call=$package/test/user/every_call.stet
+every_call=$package/tests/user/every_call.stet
 for name in $(sed -n 's/^pub \(inline \)\?fn \([A-Za-z]*\.\)\?\([a-z_0-9]*\).*/\3/p' \
   $(grep -l '^part of framing\|^pub module' "$package"/*.stet)); do
   [ "$name" = new ] || grep -q "$name(" "$every_call" || { echo "Nothing calls $name."; exit 1; }
