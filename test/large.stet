@@ -1,5 +1,5 @@
 // Runs streams of a real size through the package, and prints how long each one takes.
-import framing { Decoder, Format, Layout, LengthForm, MoreBit, WrapOptions }
+import framing { Decoder, Format, Layout, LengthForm, MoreBit, TooLarge, WrapOptions }
 import runtime
 import tasks
 
@@ -25,6 +25,10 @@ fn Tally.feed(edit self, edit decoder: Decoder, bytes: [u8], most_buffered: Int)
 
     if decoder.buffered() > most_buffered { fail Wrong { what: "too much was buffered" } }
   }
+}
+
+fn mqtt_format() -> Format {
+  Format(Layout { length_at: 1, length_form: :base_128, length_size: 4 })
 }
 
 fn many_small_messages(format: Format) {
@@ -69,7 +73,7 @@ fn skip_eight_gibibytes(format: Format) {
 
 // The most that an MQTT frame can carry is delivered whole, and a byte more is refused.
 fn largest_mqtt_frame() {
-  mqtt = Format(Layout { length_at: 1, length_form: :base_128, length_size: 4 })
+  mqtt = mqtt_format()
   var payload = List.filled(256 * mebibyte - 1, u8(7))
   events = Decoder(mqtt, payload.size).feed(mqtt.wrap(payload, WrapOptions { header: [0x30] }))
   if not (events is [:message(message)]
@@ -156,6 +160,33 @@ fn memory_follows_a_falling_limit(format: Format) {
   })
 }
 
+// The task has room for the message, but not for a second copy of the 40 MiB that have arrived.
+fn drop_when_memory_is_short() {
+  header: List<u8> = [0x30, 0x80, 0x80, 0x80, 0x20]
+  for limit in [48 * mebibyte, 0, 40 * mebibyte - 1, 40 * mebibyte, 64 * mebibyte - 1] {
+    tasks.isolated(limits: tasks.Limits { memory: 100 * mebibyte }, () => {
+      zeros = List.filled(mebibyte, u8(0))
+      before = memory_left()
+      var decoder = Decoder(mqtt_format(), 64 * mebibyte), tally = Tally {}
+      tally.feed(edit decoder, header, header.size)
+      for _ in 0..40 { tally.feed(edit decoder, zeros, 40 * mebibyte + header.size) }
+      if decoder.set_max_message_size(limit) != (TooLarge { header, min_size: 64 * mebibyte }) {
+        fail Wrong { what: "a limit of {limit} gave the wrong report" }
+      }
+
+      kept = before - memory_left()
+      if decoder.buffered() != header.size or kept.abs() > rounding {
+        fail Wrong { what: "a limit of {limit} kept {kept} bytes" }
+      }
+
+      for _ in 0..24 { tally.feed(edit decoder, zeros, header.size) }
+      tally.feed(edit decoder, [0xc0, 0], 0)
+      decoder.finish()
+      if tally != (Tally { messages: 1 }) { fail Wrong { what: "dropping gave {tally}" } }
+    })
+  }
+}
+
 fn timed<E>(name: Str, run: fn() fails E) fails E {
   start = Clock.monotonic()
   run()
@@ -169,6 +200,7 @@ fn main() {
   timed("8 GiB skipped", () => skip_eight_gibibytes(format))
   timed("33 MiB held, and then freed", () => memory_stops_at_the_limit(format))
   timed("33 MiB under a falling limit", () => memory_follows_a_falling_limit(format))
+  timed("40 MiB dropped when memory is short", () => drop_when_memory_is_short())
 
   for length_form in [LengthForm.base_128, :short_or_long] {
     more_bit = MoreBit { byte: 1, bit: 0 }
