@@ -1,6 +1,6 @@
 // Measures the heap that a decoder takes. `buffered` and the claims only count its bytes, and can't
 // see the room that's reserved for them.
-import framing { Decoder, Format, Layout, MoreBit, WrapOptions }
+import framing { Decoder, Event, Format, Layout, MoreBit, TooLarge, WrapOptions }
 import runtime
 import sim
 import tasks
@@ -210,4 +210,47 @@ test "a limit that's changed after every byte seldom moves the buffer" {
 
   expect allocated <= 24 * 8192  // Each halving of the spare room may take a trim and a growth.
   expect decoder.feed([7]) is [:message(message)] and message.payload == List.filled(5000, u8(7))
+}
+
+// A read, and then a limit that's this percentage of the bytes that are held, or else a high one.
+data Turn { read_size: ReadSize, percent: Percent? }
+type ReadSize = Int where 1 <= it <= 2000
+type Percent = Int where 90 <= it <= 200
+type Turns = List<Turn> where it.size > 0
+type MessageSize = Int where 0 <= it <= 12_000
+type PartSize = Int where 1 <= it <= 6000
+
+test "the call that drops a message allocates nothing but its report" (
+  size: MessageSize,
+  part_size: PartSize,
+  turns: Turns,
+) {
+  // The last part's length is too small, so a message that no limit drops is dropped there.
+  format =
+    Format(Layout { length_size: 3, counts: :whole_frame, more_bit: MoreBit { byte: 0, bit: 7 } })
+  parts = message_of(format, size / part_size * part_size + 1, part_size)
+  stream = concat([parts[..parts.size - 4], [0, 0, 2]])
+
+  var decoder = Decoder(format, 1 << 40), at = 0, turn = 0
+  while at < stream.size {
+    Turn { read_size, percent } = turns[turn % turns.size]
+    turn += 1
+
+    // Reading at most what's needed keeps a header and a payload out of the same call.
+    chunk = stream[at..].first_items(min(read_size, Int(decoder.needed())))
+    at += chunk.size
+    var event: Event? = none
+    read_cost = sim.bytes_allocated(() => { event = decoder.feed_until_event(chunk).1 })
+    if event is not none { expect read_cost <= 2 * format.header_size }  // It keeps one as well.
+
+    held = decoder.buffered()
+    limit = percent.map(share => held * share / 100) else (1 << 40)
+    var report: TooLarge? = none
+    cost = sim.bytes_allocated(() => { report = decoder.set_max_message_size(limit) })
+    if report is not none {
+      expect cost <= format.header_size
+    } else if decoder.buffered() < held {
+      expect cost == 0
+    }
+  }
 }
