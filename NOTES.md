@@ -5,7 +5,6 @@
 - **Is the size limit for a part, or for the joined message?** It's for the joined payload, without headers, since that's what is buffered. A message of exactly the limit is delivered.
 - **Which header does a message in several parts come with?** Its last part's. Keeping the first one as well would take a second header's worth of buffer.
 - **Does the bound on buffered bytes cover the peak during a call?** It's taken to mean what a decoder holds between calls. A buffer that grows or is trimmed may briefly keep its old block, and returned events are the caller's. Avoiding the first would mean reserving memory on a header's word alone.
-- **What becomes of a partly read message if the limit is lowered below what its headers have announced?** A partly read message is meant to carry on, but this one can't without breaking rule 3 or 4, so those win: its payload is freed at once, and it's reported once and skipped. Letting it finish would let a peer keep the old limit's worth of memory for as long as it liked.
 
 ## Rules that must always hold
 1. I get the same messages, in the same order, however the stream is cut into chunks.
@@ -20,6 +19,7 @@
 10. Changing my limit never puts a decoder out of step with its stream.
 11. If I change my limit between messages, the rest of the stream is read just as a new decoder with that limit would read it.
 12. My program can say `must not panic` and `must terminate`, whichever calls and layouts it uses.
+13. Dropping a message never needs more memory than its report.
 
 ## Other rules
 - Empty messages and empty parts are allowed, and a message may have any number of parts.
@@ -35,6 +35,6 @@
 - A layout whose widest header would be over 2^56 bytes is refused.
 - A length that varies has a widest of 1 to 10 bytes in base 128, or 1 to 9 if it's short or long, and can't hold the bit for continued parts.
 - A decoder reserves memory as payload arrives, and not when a header announces it. That stops at the limit plus one header, also right after the limit is lowered, and it keeps none between messages.
-- The limit can be set at any point, and judges each header that's completed afterward, with the message's earlier parts. A partly read message carries on if what it has announced is within the new limit.
-- A message that a lower limit drops is reported with a whole header: by the call that sets the limit if a part's payload is being read, or else at the next part's header, even if the limit has been raised again by then.
+- The limit can be set at any point, and judges each header that's completed afterward, with the message's earlier parts. A partly read message carries on if what it has announced is within the new limit. Otherwise it's freed at once, and skipped.
+- A message that a lower limit drops is reported with a whole header: by the call that sets the limit if a part's payload is being read, or else at the next part's header, even if the limit has been raised again by then. If that header never comes, the cut-short end or the bad length is the only report.
 - No new limit brings back a message that's being skipped, or a decoder that has met a bad length.

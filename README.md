@@ -101,9 +101,11 @@ fn read_chunk(edit decoder: Decoder, chunk: [u8]) -> List<Event> {
 }
 ```
 
-**If you lower it partway through a message,** that message carries on if what its headers have announced so far is within the new limit. Otherwise its payload is freed at once, and it's skipped, even if you raise the limit again. It's reported once, with a whole header:
+**If you lower it partway through a message,** that message carries on if what its headers have announced so far is within the new limit. Otherwise its payload is freed at once, which takes no memory but the report's, and it's skipped, even if you raise the limit again. It's reported once, with a whole header:
 - In a part's payload, `set_max_message_size` returns the `TooLarge`, and `feed` doesn't repeat it. So handle that result as you would a `:too_large`.
 - Between two parts, or inside a later part's header, you get the usual `:too_large` when that header is complete.
+
+For a message that carries on, lowering the limit may briefly take more memory: **up to the new limit, on top of what the decoder has.** Its bytes move to a smaller block before the old one is freed, and that can stop a task that's short of memory.
 
 To let the current message finish under the old limit, wait for its event, and set the limit then.
 

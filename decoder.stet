@@ -117,11 +117,14 @@ pub fn Decoder.set_max_message_size(edit self, max_message_size: Size) -> TooLar
   }
 
   @joiner.set_limit(max_message_size)
-  :in_payload(rest) = @phase else return none
 
-  // The rest of the part is judged as a new part would be.
-  min_size = try @joiner.start_part(rest.payload_size)
-  TooLarge { header: @header, min_size }
+  // The rest of a part is judged as a new part would be.
+  if @phase is :in_payload(rest) and @joiner.start_part(rest.payload_size) is some(min_size) {
+    return TooLarge { header: @header, min_size }
+  }
+
+  @joiner.trim()  // This takes memory, so it has to wait until the message is known to carry on.
+  none
 }
 
 // Reads all of a chunk, and returns what it completed, in order.

@@ -36,7 +36,7 @@ fn Joiner.start_part(edit self, size: u64) -> i128? {
   none
 }
 
-// Drops the message if what has arrived of it is over the new limit, and frees any room that is.
+// Drops the message if what has arrived of it is over the new limit.
 fn Joiner.set_limit(edit self, limit: Size) {
   if @payload.size > limit {
     @progress = :skipping
@@ -44,11 +44,17 @@ fn Joiner.set_limit(edit self, limit: Size) {
   }
 
   @limit = limit
-  if @payload.is_empty() or @room <= limit { return }
+}
+
+// Frees any room that's over the limit.
+fn Joiner.trim(edit self) {
+  claim @payload.size == old @payload.size
+
+  if @payload.is_empty() or @room <= @limit { return }
 
   // Trimming copies the payload. Stopping halfway leaves space for both more bytes and a still
   // lower limit, so that a limit that's set after every read doesn't copy it every time.
-  @room = (@payload.size + limit) / 2
+  @room = (@payload.size + @limit) / 2
   untrimmed = @payload.take()
   @payload.reserve_exact(@room)
   @payload.extend(untrimmed)
