@@ -187,6 +187,25 @@ fn drop_when_memory_is_short() {
   }
 }
 
+// Filtering a list copies the decoders in it, and a copied buffer has no spare room.
+fn filtered_decoder_keeps_to_its_limit(limit: Size, filtered_at: Size) {
+  tasks.isolated(limits: tasks.Limits { memory: 1024 * mebibyte }, () => {
+    payload = List.filled_by(limit, i => u8(i % 251))
+    wire = mqtt_format().wrap(payload)
+    before = memory_left()
+    var decoders: List<Decoder> = [Decoder(mqtt_format(), limit)]
+    for chunk in wire[..filtered_at].chunks(4096) { _ = decoders[0].feed(chunk) }
+    decoders = decoders.filter(decoder => decoder.needed() > 0)
+    for chunk in wire[filtered_at..wire.size - 1].chunks(4096) { _ = decoders[0].feed(chunk) }
+    held = before - memory_left()
+    if (held - limit).abs() > rounding { fail Wrong { what: "a copy took {held} bytes" } }
+    if not (decoders[0].feed(wire.last_items(1)) is [:message(found)]
+        and found.payload == payload) {
+      fail Wrong { what: "a copy lost its message" }
+    }
+  })
+}
+
 fn timed<E>(name: Str, run: fn() fails E) fails E {
   start = Clock.monotonic()
   run()
@@ -201,6 +220,10 @@ fn main() {
   timed("33 MiB held, and then freed", () => memory_stops_at_the_limit(format))
   timed("33 MiB under a falling limit", () => memory_follows_a_falling_limit(format))
   timed("40 MiB dropped when memory is short", () => drop_when_memory_is_short())
+  timed("1 MB in a copy", () => filtered_decoder_keeps_to_its_limit(1_000_000, 900_000))
+  timed("33 MiB in a copy", () => {
+    filtered_decoder_keeps_to_its_limit(33 * mebibyte, 32 * mebibyte + 4096)
+  })
 
   for length_form in [LengthForm.base_128, :short_or_long] {
     more_bit = MoreBit { byte: 1, bit: 0 }
