@@ -32,6 +32,10 @@ fn cost_of(room: Int) -> Int {
 
 data Usage { heap: Int, buffered: Int }
 
+fn usage_since(before: Int, decoder: Decoder) -> Usage {
+  Usage { heap: before - memory_left(), buffered: decoder.buffered() }
+}
+
 // What a new decoder has after each chunk, once the events have been dropped. If there are
 // `changes`, its limit is first set to each of those in turn.
 fn usage(
@@ -52,7 +56,7 @@ fn usage(
         _ = decoder.set_max_message_size(changes[all.size % changes.size])
       }
 
-      all.push(Usage { heap: before - memory_left(), buffered: decoder.buffered() })
+      all.push(usage_since(before, decoder))
     }
 
     all
@@ -212,7 +216,7 @@ test "a limit that's changed after every byte seldom moves the buffer" {
   expect decoder.feed([7]) is [:message(message)] and message.payload == List.filled(5000, u8(7))
 }
 
-// A read, and then a limit that's this percentage of the bytes that are held, or else a high one.
+// A read, and then a limit that's this percentage of a size, if there's one to set.
 data Turn { read_size: ReadSize, percent: Percent? }
 type ReadSize = Int where 1 <= it <= 2000
 type Percent = Int where 90 <= it <= 200
@@ -252,5 +256,41 @@ test "the call that drops a message allocates nothing but its report" (
     } else if decoder.buffered() < held {
       expect cost == 0
     }
+  }
+}
+
+// A copy doesn't have the original's spare room, so nothing may count on that being there.
+test "a decoder's memory keeps its bounds wherever it's copied, and whatever limits follow" (
+  size: MessageSize,
+  part_size: PartSize,
+  turns: Turns,
+  copies: List<Bool>,
+) {
+  format = with_parts(3)
+  stream = message_of(format, size, part_size)
+  all = tasks.isolated(limits: counted, () => {
+    var found = List<(Int, Usage)>()
+    found.reserve(2 * stream.size)
+    before = memory_left()
+    var decoder = Decoder(format, size), at = 0, turn = 0
+    while at < stream.size {
+      Turn { read_size, percent } = turns[turn % turns.size]
+      chunk = stream[at..].first_items(read_size)
+      _ = decoder.feed(chunk)
+      at += chunk.size
+      found.push((decoder.max_message_size(), usage_since(before, decoder)))
+
+      if copies.get(turn) == true { decoder = copy decoder }
+      if percent is some(share) { _ = decoder.set_max_message_size(size * share / 100) }
+      found.push((decoder.max_message_size(), usage_since(before, decoder)))
+      turn += 1
+    }
+
+    found
+  })
+
+  for (limit, now) in all {
+    expect now.buffered <= now.heap <= cost_of(3) + cost_of(min(limit, 2 * now.buffered))
+    if now.buffered == 0 { expect now.heap == 0 }
   }
 }
