@@ -20,6 +20,7 @@
 11. If I change my limit between messages, the rest of the stream is read just as a new decoder with that limit would read it.
 12. My program can say `must not panic` and `must terminate`, whichever calls and layouts it uses.
 13. Dropping a message never needs more memory than its report.
+14. Between calls, a decoder reserves no more than my last limit plus one header, even if it's a copy.
 
 ## Other rules
 - Empty messages and empty parts are allowed, and a message may have any number of parts.
@@ -34,7 +35,7 @@
 - A layout whose length, at its widest, can't count its header and one byte of payload is refused.
 - A layout whose widest header would be over 2^56 bytes is refused.
 - A length that varies has a widest of 1 to 10 bytes in base 128, or 1 to 9 if it's short or long, and can't hold the bit for continued parts.
-- A decoder reserves memory as payload arrives, and not when a header announces it. That stops at the limit plus one header, also right after the limit is lowered, and it keeps none between messages.
+- A decoder reserves memory as payload arrives, and not when a header announces it. It keeps none between messages.
 - The limit can be set at any point, and judges each header that's completed afterward, with the message's earlier parts. A partly read message carries on if what it has announced is within the new limit. Otherwise it's freed at once, and skipped.
 - A message that a lower limit drops is reported with a whole header: by the call that sets the limit if a part's payload is being read, or else at the next part's header, even if the limit has been raised again by then. If that header never comes, the cut-short end or the bad length is the only report.
 - No new limit brings back a message that's being skipped, or a decoder that has met a bad length.

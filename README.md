@@ -147,7 +147,7 @@ The proofs stop at three definitions, which are for a person to check: layout_me
 
 ## What's only tested
 - That those definitions are what real peers do. The tests have frames of the protocols above, written by hand and not captured, and compare generated layouts, streams and changes of limit with a plain reader, and for lengths that vary, a plain writer.
-- The memory that a decoder reserves. tests/memory.tests measures the heap between calls, in native code. (JavaScript builds may reserve more.) The heap stays within the limit plus one header, as the allocator rounds them, grows only as bytes arrive, and is all freed after each message. It's within a lower limit as soon as that's set, and a limit that's set after every byte seldom copies the buffer. The function that chooses a buffer's next size is proved to stay within twice its bytes and the bound that it's given, but what's done with that size is only tested. These tests miss two known bugs, which REVIEWS.md describes: a decoder that's copied partway through a message can take twice its limit, and a limit that keeps moving up and down just above `buffered()` makes a large message in parts very slow.
+- The memory that a decoder reserves. tests/memory.tests measures the heap between calls, in native code. (JavaScript builds may reserve more.) The heap stays within the limit plus one header, as the allocator rounds them, grows only as bytes arrive, and is all freed after each message, in a copied decoder too. It's within a lower limit as soon as that's set, and a limit that's set after every byte seldom copies the buffer. The function that chooses a buffer's next size is proved to stay within twice its bytes and the bound that it's given, but what's done with that size is only tested. These tests miss a known bug, which REVIEWS.md describes: a limit that keeps moving up and down just above `buffered()` makes a large message in parts very slow.
 - That a program with those two `must` lines can be released. test/release.sh releases the first example above, and a program that makes every call.
 - Real sizes. test/large.stet reads 5 million small messages (about 30 ns each when built, or 60 if the length varies), joins 100 MiB from a million parts, skips 8 GiB, and measures the heap at a limit of 33 MiB, and under one that falls 100,000 times. It also delivers MQTT's largest frame, and skips LDAP's.
 

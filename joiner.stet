@@ -7,7 +7,9 @@ type Joiner {
   limit: Size,
   progress: Progress = :between_messages,
   payload: List<u8> = [],
-  room: Size = 0,  // How many bytes are reserved for the payload, unless that's empty.
+
+  // How many bytes are reserved for the payload, unless that's empty. A copy may have fewer.
+  room: Size = 0,
 
   // The size of a message that a lower limit has dropped, until the next header reports it. As a
   // case of `Progress`, it would slow down every message.
@@ -68,6 +70,7 @@ fn Joiner.add(edit self, bytes: [u8], rest: Frame) {
 
   if @progress is not :joining { return }
   if not @payload.is_empty() and bytes.size <= @room - @payload.size {
+    @payload.reserve_exact(@room - @payload.size)  // Without this, a copy's list would double.
     @payload.extend(bytes)
     return
   }
