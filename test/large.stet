@@ -1,5 +1,6 @@
 // Runs streams of a real size through the package, and prints how long each one takes.
 import framing { Decoder, Format, Layout, LengthForm, MoreBit, TooLarge, WrapOptions }
+import random
 import runtime
 import tasks
 
@@ -206,6 +207,56 @@ fn filtered_decoder_keeps_to_its_limit(limit: Size, filtered_at: Size) {
   })
 }
 
+fn onc_rpc_format() -> Format {
+  Format(Layout { length_size: 4, more_bit: MoreBit { byte: 0, bit: 7, means: :last_part } })
+}
+
+// How a server that shares out its free memory might set the limit around each read of 4096 bytes.
+// The message always fits.
+type Sharing = up_and_down | at_random
+
+fn Sharing.limit_before_read(self, held: Int, edit rng: random.Rng) -> Size {
+  match self {
+    :up_and_down => 1 << 30
+    :at_random => held + 4096 + rng.below(mebibyte + 1)
+  }
+}
+
+fn Sharing.limit_after_read(self, held: Int) -> Size? {
+  match self {
+    :up_and_down => held + 65_536
+    :at_random => none
+  }
+}
+
+fn set_and_measure(edit decoder: Decoder, limit: Size, left_before: Int) {
+  if decoder.set_max_message_size(limit) is not none { fail Wrong { what: "it was dropped" } }
+  held = left_before - memory_left()
+  if held > limit + rounding {
+    fail Wrong { what: "a decoder kept {held} bytes at a limit of {limit}" }
+  }
+}
+
+fn one_message_under_a_moving_limit(sharing: Sharing) {
+  tasks.isolated(limits: tasks.Limits { memory: 1024 * mebibyte }, () => {
+    payload = List.filled_by(100 * mebibyte, i => u8(i % 251))
+    wire = onc_rpc_format().wrap(payload, WrapOptions { max_part_size: 4092 })
+    (before, deadline) = (memory_left(), Clock.monotonic() + 2s)
+    var decoder = Decoder(onc_rpc_format(), 0), rng = random.new(1)
+    for chunk in wire.chunks(4096) {
+      set_and_measure(edit decoder, sharing.limit_before_read(decoder.buffered(), edit rng), before)
+      events = decoder.feed(chunk)
+      if Clock.monotonic() > deadline { fail Wrong { what: "a moving limit took over 2 s" } }
+      if events is [:message(message)] and message.payload == payload { return }
+      if sharing.limit_after_read(decoder.buffered()) is some(limit) {
+        set_and_measure(edit decoder, limit, before)
+      }
+    }
+
+    fail Wrong { what: "a moving limit lost the message" }
+  })
+}
+
 fn timed<E>(name: Str, run: fn() fails E) fails E {
   start = Clock.monotonic()
   run()
@@ -224,6 +275,10 @@ fn main() {
   timed("33 MiB in a copy", () => {
     filtered_decoder_keeps_to_its_limit(33 * mebibyte, 32 * mebibyte + 4096)
   })
+
+  for sharing in Sharing.all {
+    timed("100 MiB, limit {sharing.name}", () => one_message_under_a_moving_limit(sharing))
+  }
 
   for length_form in [LengthForm.base_128, :short_or_long] {
     more_bit = MoreBit { byte: 1, bit: 0 }
