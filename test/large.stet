@@ -257,6 +257,39 @@ fn one_message_under_a_moving_limit(sharing: Sharing) {
   })
 }
 
+// Returns how long 400 decoders take to read a message of 1 MiB each, a part at a time in turn.
+fn time_in_turns(limit_for: fn(Int) -> Size) -> Duration {
+  wire = onc_rpc_format().wrap(List.filled(mebibyte, u8(7)), WrapOptions { max_part_size: 1024 })
+  var decoders = List.filled(400, Decoder(onc_rpc_format(), 0)), tally = Tally {}
+  start = Clock.monotonic()
+  for part in wire.chunks(4 + 1024) {
+    for edit decoder in decoders {
+      _ = decoder.set_max_message_size(limit_for(decoder.buffered()))
+      tally.feed(edit decoder, part, mebibyte)
+    }
+  }
+
+  if tally != (Tally { messages: 400, payload_bytes: 400 * mebibyte }) {
+    fail Wrong { what: "taking turns gave {tally}" }
+  }
+
+  Clock.monotonic() - start
+}
+
+// A limit that leaves no spare room tempts a buffer to grow by just what it needs. The allocator
+// can do that in place for one decoder, but has to copy if many take turns.
+fn many_decoders_under_rising_limits() {
+  // The allocator remaps large blocks without copying, until it has freed one that's as large.
+  large = mqtt_format().wrap(List.filled(16 * mebibyte, u8(7)))
+  _ = Decoder(mqtt_format(), large.size).feed(large)
+
+  steady = time_in_turns(_ => mebibyte)
+  rising = time_in_turns(held => held + 1024)
+  if rising > steady * 20 {
+    fail Wrong { what: "rising limits took {rising}, against {steady}" }
+  }
+}
+
 fn timed<E>(name: Str, run: fn() fails E) fails E {
   start = Clock.monotonic()
   run()
@@ -279,6 +312,8 @@ fn main() {
   for sharing in Sharing.all {
     timed("100 MiB, limit {sharing.name}", () => one_message_under_a_moving_limit(sharing))
   }
+
+  timed("400 decoders under rising limits", () => many_decoders_under_rising_limits())
 
   for length_form in [LengthForm.base_128, :short_or_long] {
     more_bit = MoreBit { byte: 1, bit: 0 }

@@ -4,6 +4,7 @@ import framing { Decoder, Event, Format, Layout, MoreBit, TooLarge, WrapOptions 
 import runtime
 import sim
 import tasks
+import ./events { filler }
 
 type HeaderSize = Int where 3 <= it <= 70
 type ByteCount = Int where 0 <= it <= 700
@@ -293,4 +294,43 @@ test "a decoder's memory keeps its bounds wherever it's copied, and whatever lim
     expect now.buffered <= now.heap <= cost_of(3) + cost_of(min(limit, 2 * now.buffered))
     if now.buffered == 0 { expect now.heap == 0 }
   }
+}
+
+// A read, under a limit that's this far above what it needs, or else a high one.
+data Move { read_size: PieceSize, slack: ByteCount? }
+type Moves = List<Move> where it.size > 0
+type LargeSize = Int where 20_000 <= it <= 100_000
+
+// Feeds a message in parts, under limits that move but always let it through. Returns the events.
+fn feed_under(edit decoder: Decoder, stream: [u8], part_size: Int, moves: [Move]) -> List<Event> {
+  var events = List<Event>(), at = 0, turn = 0
+  while at < stream.size {
+    Move { read_size, slack } = moves[turn % moves.size]
+    turn += 1
+
+    // This counts every part that the read reaches.
+    announced = (at + read_size).ceil_div(3 + part_size) * part_size
+    _ = decoder.set_max_message_size(announced + (slack else (1 << 40)))
+    events.append(decoder.feed(stream[at..].first_items(read_size)))
+    at += read_size
+  }
+
+  events
+}
+
+// A buffer that's moved has to be allocated again, so this bounds the time that's spent on that.
+test "however the limit moves, a message is whole, and is allocated only a few times over" (
+  size: LargeSize,
+  part_size: PieceSize,
+  moves: Moves,
+) {
+  format = with_parts(3)
+  payload = filler(size)
+  stream = format.wrap(payload, WrapOptions { max_part_size: part_size })
+  var decoder = Decoder(format, 0), events = List<Event>()
+  allocated =
+    sim.bytes_allocated(() => { events = feed_under(edit decoder, stream, part_size, moves) })
+  expect events is [:message(message)] and message.payload == payload
+  reads = (stream.size / moves.sum(move => move.read_size) + 1) * moves.size
+  expect allocated <= 8 * stream.size + 64 * (reads + size / part_size)
 }
