@@ -5,6 +5,7 @@
 - **Is the size limit for a part, or for the joined message?** It's for the joined payload, without headers, since that's what is buffered. A message of exactly the limit is delivered.
 - **Which header does a message in several parts come with?** Its last part's. Keeping the first one as well would take a second header's worth of buffer.
 - **Does the bound on buffered bytes cover the peak during a call?** It's taken to mean what a decoder holds between calls. A buffer that grows or is trimmed may briefly keep its old block, and returned events are the caller's. Avoiding the first would mean reserving memory on a header's word alone.
+- **How exact is rule 14, if a limit leaves next to nothing to spare?** It can't hold to the byte along with rule 15. One block with no spare room may be copied for every read, which made 400 decoders 85 times slower, and several blocks need a list of them. So a message that a moving limit has split into pieces takes up to 3 KiB beyond its bytes, whatever the limit is. That's counted with the allocator's rounding. A limit that never changes never splits one.
 
 ## Rules that must always hold
 1. I get the same messages, in the same order, however the stream is cut into chunks.
@@ -21,6 +22,7 @@
 12. My program can say `must not panic` and `must terminate`, whichever calls and layouts it uses.
 13. Dropping a message never needs more memory than its report.
 14. Between calls, a decoder reserves no more than my last limit plus one header, even if it's a copy.
+15. However I move the limit, reading takes time in proportion to the bytes and the calls.
 
 ## Other rules
 - Empty messages and empty parts are allowed, and a message may have any number of parts.

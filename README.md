@@ -107,6 +107,8 @@ fn read_chunk(edit decoder: Decoder, chunk: [u8]) -> List<Event> {
 
 For a message that carries on, lowering the limit may briefly take more memory: **up to the new limit, on top of what the decoder has.** Its bytes move to a smaller block before the old one is freed, and that can stop a task that's short of memory.
 
+**You can share out memory by setting the limit around each read.** However it moves, reading takes time in step with the bytes and the calls, and a decoder gives back its spare room as soon as that's over the limit. To do both, it may keep a message in a few pieces until it's complete. Those take up to 3 KiB beyond their bytes, even if the limit is closer than that, and joining them briefly takes up to a seventh more.
+
 To let the current message finish under the old limit, wait for its event, and set the limit then.
 
 ## What's proved
@@ -147,7 +149,8 @@ The proofs stop at three definitions, which are for a person to check: layout_me
 
 ## What's only tested
 - That those definitions are what real peers do. The tests have frames of the protocols above, written by hand and not captured, and compare generated layouts, streams and changes of limit with a plain reader, and for lengths that vary, a plain writer.
-- The memory that a decoder reserves. tests/memory.tests measures the heap between calls, in native code. (JavaScript builds may reserve more.) The heap stays within the limit plus one header, as the allocator rounds them, grows only as bytes arrive, and is all freed after each message, in a copied decoder too. It's within a lower limit as soon as that's set, and a limit that's set after every byte seldom copies the buffer. The function that chooses a buffer's next size is proved to stay within twice its bytes and the bound that it's given, but what's done with that size is only tested. These tests miss a known bug, which REVIEWS.md describes: a limit that keeps moving up and down just above `buffered()` makes a large message in parts very slow.
+- The memory that a decoder reserves. tests/memory.tests measures the heap between calls, in native code. (JavaScript builds may reserve more.) The heap stays within the limit plus one header, as the allocator rounds them, grows only as bytes arrive, and is all freed after each message, in a copied decoder too. It's within a lower limit as soon as that's set, apart from the 3 KiB for pieces, and a call that drops a message allocates only its report. The function that chooses a buffer's next size is proved to stay within twice its bytes and the bound that it's given, and each piece to be over eight times as large as the next, but what's reserved is only tested.
+- That the time is in step with the bytes and the calls, however the limit moves. tests/memory.tests bounds what's allocated under generated limits. test/large.stet times 100 MiB under limits that are set around each read (about 0.2 s), and 400 decoders that take turns.
 - That a program with those two `must` lines can be released. test/release.sh releases the first example above, and a program that makes every call.
 - Real sizes. test/large.stet reads 5 million small messages (about 30 ns each when built, or 60 if the length varies), joins 100 MiB from a million parts, skips 8 GiB, and measures the heap at a limit of 33 MiB, and under one that falls 100,000 times. It also delivers MQTT's largest frame, and skips LDAP's.
 

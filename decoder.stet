@@ -56,7 +56,7 @@ pub type Decoder {
     :in_payload(_) => @header.size == @format.extent(@header)
       and @joiner.progress is not :between_messages
       and @joiner.unreported is none
-    :broken => @header.is_empty() and @joiner.payload.is_empty()
+    :broken => @header.is_empty() and @joiner.payload.size() == 0
   }
   claim every method { @format == old @format }
   claim every method except [set_max_message_size] { @joiner.limit == old @joiner.limit }
@@ -116,15 +116,15 @@ pub fn Decoder.set_max_message_size(edit self, max_message_size: Size) -> TooLar
     @so_far() == :unreported(announced) and result is none
   }
 
-  @joiner.set_limit(max_message_size)
-
-  // The rest of a part is judged as a new part would be.
-  if @phase is :in_payload(rest) and @joiner.start_part(rest.payload_size) is some(min_size) {
-    return TooLarge { header: @header, min_size }
+  :in_payload(rest) = @phase else {
+    @joiner.set_limit(max_message_size, 0)
+    return none
   }
 
-  @joiner.trim()  // This takes memory, so it has to wait until the message is known to carry on.
-  none
+  // The rest of the part is reported as a new part would be.
+  @joiner.set_limit(max_message_size, rest.payload_size)
+  min_size = try @joiner.start_part(rest.payload_size)
+  TooLarge { header: @header, min_size }
 }
 
 // Reads all of a chunk, and returns what it completed, in order.
@@ -216,14 +216,14 @@ pub fn Decoder.needed(self) -> u64 {
 // How many bytes of the stream it's holding. That's never more than the limit plus one header,
 // the widest that the layout allows.
 pub fn Decoder.buffered(self) -> Int {
-  claim result == @header.size + @joiner.payload.size
+  claim result == @header.size + @joiner.payload.size()
   claim result <= @joiner.limit + @format.widest_header_size
   claim if @joiner.progress is :skipping { result <= @format.widest_header_size }
 
   // It holds nothing unless it's partway through a message that more bytes could complete.
   claim if @future([]) is [:end(_, true) | :end(0, _)] { result == 0 }
 
-  @header.size + @joiner.payload.size
+  @header.size + @joiner.payload.size()
 }
 
 // Call this when the stream ends. It fails unless that was between two messages.
@@ -268,7 +268,7 @@ fn Decoder.accept(edit self, bytes: [u8]) -> Event? {
     if @header.size < @format.measure_header(@header) { return none }
     frame = @format.read_header(@header) else {
       @phase = :broken
-      _ = @joiner.end_message()  // Any earlier parts can never be delivered.
+      @joiner.abandon_message()
       return :bad_length(@header.take())
     }
 

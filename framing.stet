@@ -20,6 +20,7 @@ part varying
 part wrap
 part decoder
 part joiner
+part buffer
 part meaning
 part layout_meaning
 part varying_meaning

@@ -88,15 +88,17 @@ pub type Format {
   pub readonly header_size: Size,
   pub readonly widest_header_size: Size,
   length_at: Size,
-  length_form: LengthForm,
   length_size: LengthSize,
   widest: Width,
-  byte_order: ByteOrder,
   overhead: Size,  // How many of the header's bytes the length counts.
-  counts_itself: Bool,
   max_payload: u64,
   flag: Flag,
+
+  // Side by side, these four share one word. Each decoder holds a format.
   flag_means: BitMeaning,
+  length_form: LengthForm,
+  byte_order: ByteOrder,
+  counts_itself: Bool,
 }
   where length_at + length_size <= header_size,
     widest_header_size == header_size + widest - length_size,

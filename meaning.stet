@@ -199,9 +199,21 @@ pub spec fn Decoder.unlimited_future(self, stream: [u8]) -> [Outcome] {
 spec fn Decoder.so_far(self) -> SoFar {
   match @joiner.progress {
     :between_messages => :nothing
-    :joining => :joined(@joiner.payload)
+    :joining => :joined(@joiner.payload.bytes())
     :skipping => if @joiner.unreported is some(size) { :unreported(size) } else { :dropped }
   }
+}
+
+spec fn Buffer.bytes(self) -> [u8] {
+  match self {
+    :whole(list, _) => list
+    :in_pieces(pieces) => all_bytes(pieces.list)
+  }
+}
+
+spec fn all_bytes(pieces: [List<u8>]) -> [u8] {
+  last = pieces.last() else return []
+  all_bytes(pieces[..pieces.size - 1]) + last
 }
 
 // How much payload the headers so far have announced for the message that it's joining, if any.

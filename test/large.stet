@@ -213,11 +213,11 @@ fn onc_rpc_format() -> Format {
 
 // How a server that shares out its free memory might set the limit around each read of 4096 bytes.
 // The message always fits.
-type Sharing = up_and_down | at_random
+type Sharing = up_and_down | at_random | exact
 
 fn Sharing.limit_before_read(self, held: Int, edit rng: random.Rng) -> Size {
   match self {
-    :up_and_down => 1 << 30
+    :up_and_down | :exact => 1 << 30
     :at_random => held + 4096 + rng.below(mebibyte + 1)
   }
 }
@@ -226,6 +226,7 @@ fn Sharing.limit_after_read(self, held: Int) -> Size? {
   match self {
     :up_and_down => held + 65_536
     :at_random => none
+    :exact => held
   }
 }
 

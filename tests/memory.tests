@@ -260,6 +260,9 @@ test "the call that drops a message allocates nothing but its report" (
   }
 }
 
+// What a payload takes beyond its bytes, once a limit that moves has split it into pieces.
+const cost_of_pieces = 2560
+
 // A copy doesn't have the original's spare room, so nothing may count on that being there.
 test "a decoder's memory keeps its bounds wherever it's copied, and whatever limits follow" (
   size: MessageSize,
@@ -290,8 +293,11 @@ test "a decoder's memory keeps its bounds wherever it's copied, and whatever lim
     found
   })
 
+  has_changes = turns.any(turn => turn.percent is not none)
   for (limit, now) in all {
-    expect now.buffered <= now.heap <= cost_of(3) + cost_of(min(limit, 2 * now.buffered))
+    var most = cost_of(min(limit, 2 * now.buffered))
+    if has_changes and now.buffered > 4096 { most = max(most, now.buffered + cost_of_pieces) }
+    expect now.buffered <= now.heap <= cost_of(3) + most
     if now.buffered == 0 { expect now.heap == 0 }
   }
 }
@@ -333,4 +339,48 @@ test "however the limit moves, a message is whole, and is allocated only a few t
   expect events is [:message(message)] and message.payload == payload
   reads = (stream.size / moves.sum(move => move.read_size) + 1) * moves.size
   expect allocated <= 8 * stream.size + 64 * (reads + size / part_size)
+}
+
+// Leaves a message in four pieces: these parts only fit one at a time, and none passes 2^19.
+fn in_pieces(format: Format) -> Decoder {
+  var decoder = Decoder(format, 0), at = 0
+  for size in [400_000, 40_000, 4500, 100] {
+    _ = decoder.set_max_message_size(at + size)
+    part = format.wrap(filler(at + size + 1)[at..], WrapOptions { max_part_size: size })
+    _ = decoder.feed(part[..3 + size])
+    at += size
+  }
+
+  decoder
+}
+
+test "a message in pieces has no spare room, and a copy of it is delivered whole too" {
+  format = with_parts(3)
+  now = tasks.isolated(limits: counted, () => {
+    before = memory_left()
+    decoder = in_pieces(format)
+    usage_since(before, decoder)
+  })
+
+  expect now.buffered == 444_600
+  expect cost_of(444_600) < now.heap <= 444_600 + cost_of_pieces
+
+  var decoder = in_pieces(format)
+  var copied = copy decoder
+  expect decoder.feed([0, 0, 0]) is [:message(found)] and found.payload == filler(444_600)
+  expect copied.feed([0, 0, 0]) is [:message(found)] and found.payload == filler(444_600)
+}
+
+test "a message in pieces isn't joined to be dropped, by a limit, a header or a bad length" {
+  format =
+    Format(Layout { length_size: 3, counts: :whole_frame, more_bit: MoreBit { byte: 0, bit: 7 } })
+  (limit, header) = each((444_599, [u8(0), 0, 3]), (444_600, [0, 0, 4]), (444_600, [0, 0, 2]))
+  var decoder = in_pieces(format), event: Event? = none
+  allocated = sim.bytes_allocated(() => {
+    _ = decoder.set_max_message_size(limit)
+    event = decoder.feed_until_event(header).1
+  })
+
+  expect event is some(:too_large(_) | :bad_length(_))
+  expect allocated <= 2 * format.header_size and decoder.buffered() <= format.header_size
 }
