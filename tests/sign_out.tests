@@ -1,7 +1,7 @@
 // The README's way to let the current message finish before the limit changes.
-import framing { Decoder, Event }
-import ./events { message, too_large }
-import ./protocols { mqtt }
+import framing { Decoder, Event, WrapOptions }
+import ./events { filler, message, too_large }
+import ./protocols { mqtt, trailing_flags }
 
 // Reads a chunk, and sets `next_limit` after the current message's event.
 fn read_chunk(edit decoder: Decoder, edit next_limit: Size?, chunk: [u8]) -> List<Event> {
@@ -27,4 +27,42 @@ test "a message that's under way is delivered, and the next gets the new limit" 
   expect read_chunk(edit decoder, edit next_limit, [2, 3, 4, 5, 0x30, 5, 1, 2, 3, 4, 5])
     == [message([0x30, 5], [1, 2, 3, 4, 5]), too_large([0x30, 5], 5)]
   expect decoder.finish() succeeds
+}
+
+type Limit = Int where 0 <= it <= 8
+type PieceSize = Int where 1 <= it <= 20
+data Outgoing { size: Limit, part_size: PieceSize }
+type Conversation = List<Outgoing> where 1 <= it.size <= 4
+
+test "the new limit starts just where the current message ends, or at once if there's none" (
+  old_limit: Limit,
+  new_limit: Limit,
+  sent: Conversation,
+  has_bad_length: Bool,
+  read_size: PieceSize,
+) {
+  format = trailing_flags()
+  var wires = sent.map(outgoing => {
+    format.wrap(filler(outgoing.size), WrapOptions { max_part_size: outgoing.part_size })
+  })
+
+  // This message's second part has a malformed length, which ends the stream.
+  if has_bad_length { wires.push([1, 1, 'a', 0x80, 0x80]) }
+  stream = wires.flatten()
+  for sign_out_at in 0..stream.size {
+    var end = 0
+    for wire in wires {
+      if end < sign_out_at { end += wire.size }
+    }
+
+    var decoder = Decoder(format, old_limit), next_limit: Size? = new_limit
+    var events = decoder.feed(stream[..sign_out_at])
+    for chunk in stream[sign_out_at..].chunks(read_size) {
+      events.append(read_chunk(edit decoder, edit next_limit, chunk))
+    }
+
+    before = Decoder(format, old_limit).feed(stream[..end])
+    expect events == before + Decoder(format, new_limit).feed(stream[end..])
+    expect decoder.max_message_size() == new_limit and next_limit is none
+  }
 }
