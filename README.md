@@ -109,7 +109,35 @@ For a message that carries on, lowering the limit may briefly take more memory: 
 
 **You can share out memory by setting the limit around each read.** However it moves, reading takes time in step with the bytes and the calls, and a decoder gives back its spare room as soon as that's over the limit. To do both, it may keep a message in a few pieces until it's complete. Those take up to 3 KiB beyond their bytes, even if the limit is closer than that, and joining them briefly takes up to a seventh more.
 
-To let the current message finish under the old limit, wait for its event, and set the limit then.
+**To let the current message finish under the old limit,** as after a sign-out, keep the new limit in a variable, and feed at most what's `needed()` until the message has ended. Don't wait for an event, since a message that's being skipped has already had its own. This works whether the message is delivered, is skipped or meets a bad length, and when none is under way.
+
+```stet
+// How many more bytes surely belong to the current message. It's 0 if none is under way.
+fn still_to_come(decoder: Decoder) -> u64 {
+  decoder.finish() catch _ { return decoder.needed() }  // After a bad length, that's 0 too.
+  0
+}
+
+fn read_chunk(edit decoder: Decoder, edit next_limit: Size?, chunk: [u8]) -> List<Event> {
+  limit = next_limit else return decoder.feed(chunk)
+  var events = List<Event>(), at = 0
+  while at < chunk.size and still_to_come(decoder) > 0 {
+    count = Int(min(still_to_come(decoder), u64(chunk.size - at)))
+    (used, found) = decoder.feed_until_event(chunk[at..at + count])
+    at += used
+    if found is some(event) { events.push(event) }
+  }
+
+  if still_to_come(decoder) == 0 {
+    _ = decoder.set_max_message_size(limit)  // No message is under way, so there's nothing to drop.
+    next_limit = none
+  }
+
+  events + decoder.feed(chunk[at..])
+}
+```
+
+If the sign-out is itself a message on this stream, none is under way, so set the limit as for a sign-in.
 
 ## What's proved
 These hold for every layout and limit.
@@ -151,7 +179,8 @@ The proofs stop at three definitions, which are for a person to check: layout_me
 - That those definitions are what real peers do. The tests have frames of the protocols above, written by hand and not captured, and compare generated layouts, streams and changes of limit with a plain reader, and for lengths that vary, a plain writer.
 - The memory that a decoder reserves. tests/memory.tests measures the heap between calls, in native code. (JavaScript builds may reserve more.) The heap stays within the limit plus one header, as the allocator rounds them, grows only as bytes arrive, and is all freed after each message, in a copied decoder too. It's within a lower limit as soon as that's set, apart from the 3 KiB for pieces, and a call that drops a message allocates only its report. The function that chooses a buffer's next size is proved to stay within twice its bytes and the bound that it's given, and each piece to be over eight times as large as the next, but what's reserved is only tested.
 - That the time is in step with the bytes and the calls, however the limit moves. tests/memory.tests bounds what's allocated under generated limits. test/large.stet times 100 MiB under limits that are set around each read (about 0.2 s), and 400 decoders that take turns.
-- That a program with those two `must` lines can be released. test/release.sh releases the first example above, and a program that makes every call.
+- That a program with those two `must` lines can be released. test/release.sh releases the examples above, and a program that makes every call.
+- The examples for a sign-in and a sign-out. The second is tried at every byte of generated streams.
 - Real sizes. test/large.stet reads 5 million small messages (about 30 ns each when built, or 60 if the length varies), joins 100 MiB from a million parts, skips 8 GiB, and measures the heap at a limit of 33 MiB, and under one that falls 100,000 times. It also delivers MQTT's largest frame, and skips LDAP's.
 
 Nothing bounds the peak during a call. A buffer that grows, or is trimmed for a lower limit, may keep its old block until its bytes have moved, and the limit doesn't count the events that `feed` returns. Those take about 75 bytes each, even for an empty message, so keep chunks small, or take one at a time with `feed_until_event`.

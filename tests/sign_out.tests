@@ -3,14 +3,28 @@ import framing { Decoder, Event, WrapOptions }
 import ./events { filler, message, too_large }
 import ./protocols { mqtt, trailing_flags }
 
-// Reads a chunk, and sets `next_limit` after the current message's event.
+// How many more bytes surely belong to the current message. It's 0 if none is under way.
+fn still_to_come(decoder: Decoder) -> u64 {
+  decoder.finish() catch _ { return decoder.needed() }  // After a bad length, that's 0 too.
+  0
+}
+
 fn read_chunk(edit decoder: Decoder, edit next_limit: Size?, chunk: [u8]) -> List<Event> {
   limit = next_limit else return decoder.feed(chunk)
-  (used, found) = decoder.feed_until_event(chunk)
-  event = found else return []
-  _ = decoder.set_max_message_size(limit)
-  next_limit = none
-  [event] + decoder.feed(chunk[used..])
+  var events = List<Event>(), at = 0
+  while at < chunk.size and still_to_come(decoder) > 0 {
+    count = Int(min(still_to_come(decoder), u64(chunk.size - at)))
+    (used, found) = decoder.feed_until_event(chunk[at..at + count])
+    at += used
+    if found is some(event) { events.push(event) }
+  }
+
+  if still_to_come(decoder) == 0 {
+    _ = decoder.set_max_message_size(limit)  // No message is under way, so there's nothing to drop.
+    next_limit = none
+  }
+
+  events + decoder.feed(chunk[at..])
 }
 
 test "the message after one that's being skipped gets the new limit" {
