@@ -177,7 +177,7 @@ The proofs stop at three definitions, which are for a person to check: layout_me
 
 ## What's only tested
 - That those definitions are what real peers do. The tests have frames of the protocols above, written by hand and not captured, and compare generated layouts, streams and changes of limit with a plain reader, and for lengths that vary, a plain writer.
-- The memory that a decoder reserves. tests/memory.tests measures the heap between calls, in native code. (JavaScript builds may reserve more.) The heap stays within the limit plus one header, as the allocator rounds them, grows only as bytes arrive, and is all freed after each message, in a copied decoder too. It's within a lower limit as soon as that's set, apart from the 3 KiB for pieces, and a call that drops a message allocates only its report. The function that chooses a buffer's next size is proved to stay within twice its bytes and the bound that it's given, and each piece to be over eight times as large as the next, but what's reserved is only tested.
+- The memory that a decoder reserves. tests/memory.tests measures the heap between calls, in native code. (JavaScript builds may reserve more.) The heap stays within the limit plus one header, as the allocator rounds them, grows only as bytes arrive, and is all freed after each message, in a copied decoder too. It's within a lower limit as soon as that's set, apart from the 3 KiB for pieces, and dropping a message allocates only its report. The function that chooses a buffer's next size is proved to stay within twice its bytes and the bound that it's given, and each piece to be over eight times as large as the next, but what's reserved is only tested.
 - That the time is in step with the bytes and the calls, however the limit moves. tests/memory.tests bounds what's allocated under generated limits. test/large.stet times 100 MiB under limits that are set around each read (about 0.2 s), and 400 decoders that take turns.
 - That a program with those two `must` lines can be released. test/release.sh releases the examples above, and a program that makes every call.
 - The examples for a sign-in and a sign-out. The second is tried at every byte of generated streams.

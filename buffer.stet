@@ -111,7 +111,6 @@ fn Pieces.add(edit self, bytes: [u8]) {
   // Joining comes first, so that many bytes at once go straight to the piece where they belong.
   while @list is [.., earlier, last] and earlier.size <= piece_ratio * (last.size + bytes.size) {
     invariant all_bytes(@list) == old all_bytes(@list)
-    invariant every at in 1..@list.size - 1 { @list[at - 1].size > piece_ratio * @list[at].size }
     decreases @list.size
 
     join_last_two(edit @list)
@@ -133,11 +132,7 @@ fn join_all(take pieces: List<List<u8>>) -> List<u8> {
   claim result == all_bytes(old pieces)
 
   var list = pieces
-  while list.size > 1 {
-    invariant all_bytes(list) == all_bytes(old pieces)
-
-    join_last_two(edit list)
-  }
+  while list.size > 1 { join_last_two(edit list) }
 
   list.pop() else []
 }

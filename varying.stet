@@ -162,9 +162,7 @@ fn read_base_128(field: [u8]) -> u64 {
   var number: u64 = 0
   for at, byte in reverse field {
     invariant number == base_128_number(field, at, field.size - at)
-    invariant if at == field.size { number == 0 } else { number <= u64.max_value() >> (7 * at) }
 
-    proof higher_bytes_are_less(field, 0, at, field.size)
     number = 128 * number + u64(byte % 128)
   }
 

@@ -99,15 +99,6 @@ proof fn narrowest_is_shortest(format: Format, header: [u8]) {
   }
 }
 
-proof fn higher_bytes_are_less(bytes: [u8], from: Int, at: Int, end: Int) {
-  require from <= at <= end
-  decreases at - from
-
-  claim base_128_number(bytes, at, end - at) <= base_128_number(bytes, from, end - from)
-
-  if from < at { higher_bytes_are_less(bytes, from + 1, at, end) }
-}
-
 proof fn digits_add_up(field: [u8], number: u64, at: Int) {
   require 0 <= at < field.size <= 10, number < 1 << (7 * field.size)
   require every i in 0..field.size { field[i] % 128 == (number >> (7 * i)) % 128 }
