@@ -1,4 +1,4 @@
-import framing { Decoder, Event, Format, Layout, WrapOptions }
+import framing { Decoder, Event, Format, Layout, MoreBit, WrapOptions }
 import ./events { filler, message, too_large }
 import ./protocols { mqtt, protobuf, self_counting, trailing_flags }
 
@@ -126,4 +126,12 @@ test "given bytes that aren't a header are refused ahead of a long payload, with
   too_long = WrapOptions { header: [0, 0], max_part_size: 1 }
   expect self_counting().wrap_into(edit wire, "ab", too_long) fails :header_too_long
   expect wire == [7]
+}
+
+test "the bit for parts can come before the length" {
+  more_bit = MoreBit { byte: 0, bit: 7 }
+  format = Format(Layout { length_at: 1, length_form: :base_128, length_size: 2, more_bit })
+  wire = format.wrap("abc", WrapOptions { header: [5], max_part_size: 2 })
+  expect wire == [0x85, 2, 'a', 'b', 5, 1, 'c']
+  expect Decoder(format, 3).feed(wire) == [message([5, 1], "abc")]
 }

@@ -1,6 +1,6 @@
 import framing { Decoder, TooLarge }
 import ./events { filler, message, too_large }
-import ./protocols { mqtt, protobuf, seven_bits, trailing_flags }
+import ./protocols { mqtt, onc_rpc, protobuf, seven_bits, tds, trailing_flags }
 
 test "a limit that's raised between messages judges the next ones" {
   var decoder = Decoder(mqtt(), 4)
@@ -135,4 +135,43 @@ test "the largest message that a limit allows is dropped by the next limit down"
   var decoder = Decoder(protobuf(), 1 << 56)
   expect decoder.feed(concat([header, "a"])).is_empty()
   expect decoder.set_max_message_size((1 << 56) - 1) == TooLarge { header, min_size: 1 << 56 }
+}
+
+test "a bad length is the only report of parts that a lower limit has dropped" {
+  var decoder = Decoder(tds(), 9)
+  expect decoder.feed([1, 0, 0, 10, 0, 0, 0, 0, 'a', 'b']).is_empty()
+  expect decoder.set_max_message_size(1) is none
+  expect decoder.buffered() == 0
+
+  bad = [u8(1), 1, 0, 7, 0, 0, 0, 0]
+  expect decoder.feed(bad) == [:bad_length(bad)]
+  expect decoder.needed() == 0
+  expect decoder.finish() fails :bad_length
+}
+
+test "a copy keeps its own limit and parts when the original drops them" {
+  var original = Decoder(seven_bits(), 9)
+  expect original.feed([0x82, 'a', 'b']).is_empty()
+  var copied = copy original
+  expect original.set_max_message_size(1) is none
+  expect original.feed([1, 'c', 1, 'd']) == [too_large([1], 3), message([1], "d")]
+  expect copied.max_message_size() == 9
+  expect copied.feed([1, 'c', 1, 'd']) == [message([1], "abc"), message([1], "d")]
+}
+
+test "a message that rising limits have split into pieces is dropped with its whole size" {
+  last_header = [u8(0x80), 0, 0, 100]
+  var decoder = Decoder(onc_rpc(), 5000)
+  expect decoder.feed(concat([[0, 0, 0x13, 0x88], filler(5000)])).is_empty()
+  expect decoder.set_max_message_size(5100) is none
+  expect decoder.feed(concat([[0, 0, 0, 100], filler(100)])).is_empty()
+  expect decoder.set_max_message_size(5200) is none
+  expect decoder.feed(concat([last_header, filler(50)])).is_empty()
+  expect decoder.buffered() == 5154
+
+  expect decoder.set_max_message_size(5199) == TooLarge { header: last_header, min_size: 5200 }
+  expect decoder.buffered() == 4 and decoder.needed() == 50
+  expect decoder.feed(filler(50)).is_empty()
+  expect decoder.feed([0x80, 0, 0, 1, 'a']) == [message([0x80, 0, 0, 1], "a")]
+  expect decoder.finish() succeeds
 }

@@ -1,6 +1,6 @@
-import framing { Decoder, Event, Format, Layout }
+import framing { Decoder, EndError, Event, Format, Layout }
 import ./events { is_clean, message, too_large }
-import ./protocols { modbus, one_byte, plan9, postgres, seven_bits }
+import ./protocols { modbus, mqtt, one_byte, plan9, postgres, seven_bits }
 
 test "the same messages come out wherever the stream is cut" {
   stream = concat([['Z', 0, 0, 0, 5], "I", ['S', 0, 0, 0, 4], ['Q', 0, 0, 0, 7], "end"])
@@ -100,4 +100,20 @@ test "the end of a skipped message is no event, but feeding what's needed stops 
   }
 
   expect rest[at..] == [2, 'o', 'k']
+}
+
+test "an empty chunk changes nothing, by either call" {
+  var decoder = Decoder(mqtt(), 9)
+  expect decoder.feed([0x30, 2, 'a']).is_empty()
+  expect decoder.feed([]).is_empty()
+  expect decoder.feed_until_event([]) == (0, none)
+  expect decoder.needed() == 1 and decoder.buffered() == 3
+  expect decoder.finish() fails :cut_short
+
+  expect decoder.feed("b") == [message([0x30, 2], "ab")]
+  expect decoder.finish() succeeds
+}
+
+test "an end that's cut short is shown as a sentence" {
+  expect "{EndError.cut_short}" == "the stream ended in the middle of a message"
 }

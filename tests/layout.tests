@@ -1,4 +1,4 @@
-import framing { Format, Layout, MoreBit }
+import framing { Format, Layout, LayoutError, MoreBit }
 
 test "a length is 1 to 8 bytes wide" {
   expect Format(Layout { length_size: each(0, 9) }) fails :bad_length_size
@@ -79,4 +79,24 @@ test "a header that would be over 2^56 bytes at its widest is refused" {
   layout = Layout { length_form: :base_128, length_size: 1, header_size: 1 << 56 }
   expect Format(layout) succeeds
   expect Format(Layout { ..layout, length_size: 2 }) fails :length_outside_header
+}
+
+test "a layout with several problems gets the first" {
+  far_bit = MoreBit { byte: 20, bit: 0 }
+  expect Format(Layout { length_size: 9, more_bit: far_bit }) fails :bad_length_size
+
+  too_small = Layout { length_size: 2, header_size: 1, more_bit: far_bit }
+  expect Format(too_small) fails :length_outside_header
+
+  full = Layout { length_size: 1, counts: :whole_frame, header_size: 255 }
+  expect Format(Layout {
+    ..full,
+    more_bit: MoreBit { byte: 255, bit: 0 },
+  }) fails :bit_outside_header
+
+  expect Format(full) fails :no_room_for_payload
+}
+
+test "a layout's error is shown as a sentence" {
+  expect "{LayoutError.bad_length_size}" == "the length field has to be 1 to 8 bytes wide"
 }

@@ -1,4 +1,4 @@
-import framing { Decoder, Format, Layout, WrapOptions }
+import framing { Decoder, Format, Layout, MoreBit, WrapOptions }
 import ./events { filler, message, too_large }
 import ./protocols { ldap }
 
@@ -53,4 +53,17 @@ test "a message can be relayed with the header that it came with" {
 test "a given header with a malformed length, or with bytes past its end, is refused" {
   expect ldap().wrap("ab", WrapOptions { header: [0x30, 0x80] }) fails :malformed_length
   expect ldap().wrap("ab", WrapOptions { header: [0x30, 0, 0] }) fails :header_too_long
+}
+
+test "the bytes that a length counts, and the bit in them, follow it at each part's width" {
+  format = Format(Layout {
+    length_form: :short_or_long,
+    length_size: 3,
+    counts: :after_length,
+    header_size: 3,
+    more_bit: MoreBit { byte: 2, bit: 0, means: :last_part },
+  })
+
+  expect format.wrap([7; 127], WrapOptions { header: [0, 0xaa], max_part_size: 126 })
+    == concat([[0x81, 0x80, 0xaa, 0], [7; 126], [3, 0xaa, 1, 7]])
 }

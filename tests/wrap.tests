@@ -56,3 +56,9 @@ test "a header that's too long is reported before a payload that is" {
   options = WrapOptions { header: "xy", max_part_size: 2 }
   expect one_byte().wrap("abc", options) fails :header_too_long
 }
+
+test "the error for a long message says how much would fit" {
+  var shown = ""
+  _ = one_byte().wrap(List.filled(256, u8(0))) catch error { shown = "{error}" }
+  expect shown == "the message is longer than the 255 bytes that fit in a frame"
+}
