@@ -48,7 +48,8 @@ pub type Decoder {
   where header.size <= format.widest_header_size,
     match phase {
       :in_header => header.size < format.measure_header(header)
-      :in_payload(rest) => rest.payload_size > 0 and not joiner.would_overflow(rest.payload_size)
+      :in_payload(rest) =>
+        rest.payload_size > 0 and not joiner.would_overflow(rest.payload_size, joiner.limit)
       :broken => true
     }
   claim match @phase {
@@ -121,9 +122,8 @@ pub fn Decoder.set_max_message_size(edit self, max_message_size: Size) -> TooLar
     return none
   }
 
-  // The rest of the part is reported as a new part would be.
   @joiner.set_limit(max_message_size, rest.payload_size)
-  min_size = try @joiner.start_part(rest.payload_size)
+  min_size = try @joiner.take_report(rest.payload_size)
   TooLarge { header: @header, min_size }
 }
 
@@ -178,19 +178,28 @@ pub fn Decoder.feed_until_event(edit self, chunk: [u8]) -> (Size, Event?) {
     // The bytes so far have given no event.
     invariant (old self).reads(chunk[..at], [], self)
 
-    if @phase is :broken {
-      proof reads_join(old self, self, self, chunk, at, [], [])
-      break
-    }
-
-    count = Int(min(@step_size(), u64(chunk.size - at)))
-    prove has_no_event((old self).future(chunk[..at + count - 1])) by {
-      extent_is_kept(@format, @header, @header + chunk[at..at + count - 1])
-      prove has_no_event(@future(chunk[at..at + count - 1]))
-    }
-
     spec before = self
-    event = @accept(chunk[at..at + count])
+    (count, event) = match @phase {
+      :in_header => {
+        // This may be less than what's needed, since a malformed length gives an event sooner.
+        size = min(@format.next_stop(@header) - @header.size, chunk.size - at)
+        (size, @accept_header(chunk[at..at + size]))
+      }
+      :in_payload(rest) => {
+        size = Int(min(rest.payload_size, u64(chunk.size - at)))
+        (size, @accept_payload(chunk[at..at + size], rest))
+      }
+      :broken => {
+        proof reads_join(old self, self, self, chunk, at, [], [])
+        break
+      }
+    }
+
+    prove has_no_event((old self).future(chunk[..at + count - 1])) by {
+      extent_is_kept(@format, before.header, before.header + chunk[at..at + count - 1])
+      prove has_no_event(before.future(chunk[at..at + count - 1]))
+    }
+
     proof reads_join(old self, before, self, chunk[..at + count], at, [], outcome_if_any(event))
     at += count
     if event is not none { return (at, event) }
@@ -235,18 +244,10 @@ pub fn Decoder.finish(self) fails EndError {
   if not @header.is_empty() or @joiner.progress is not :between_messages { fail :cut_short }
 }
 
-// The most bytes to take in at once. It's less than what's needed if an event could come sooner.
-inline fn Decoder.step_size(self) -> u64 {
-  match @phase {
-    :in_header => u64(@format.next_stop(@header) - @header.size)
-    :in_payload(rest) => rest.payload_size
-    :broken => 0
-  }
-}
-
-// Takes in some or all of the bytes of one step.
-fn Decoder.accept(edit self, bytes: [u8]) -> Event? {
-  require 0 < bytes.size <= @step_size()
+// Takes in more of a header, and starts its frame if that completes it.
+fn Decoder.accept_header(edit self, bytes: [u8]) -> Event? {
+  require @phase is :in_header, 0 < bytes.size <= @format.widest_header_size - @header.size
+  proved require @header.size + bytes.size <= @format.stop(@header)
 
   claim (old self).reads(bytes, outcome_if_any(result), self)
   claim if result is some(event) { @allows(event) }
@@ -260,39 +261,36 @@ fn Decoder.accept(edit self, bytes: [u8]) -> Event? {
     extent_is_kept(@format, @header + bytes, @header + (bytes + later.bytes))
   }
 
-  rest = if @phase is :in_payload(before) {
-    @joiner.add(bytes, before)
-    Frame { ..before, payload_size: before.payload_size - u64(bytes.size) }
-  } else {
-    _ = extend_within(edit @header, bytes, @format.widest_header_size)
-    if @header.size < @format.measure_header(@header) { return none }
-    frame = @format.read_header(@header) else {
-      @phase = :broken
-      @joiner.abandon_message()
-      return :bad_length(@header.take())
-    }
-
-    if @joiner.start_part(frame.payload_size) is some(min_size) {
-      if frame.payload_size > 0 {
-        @phase = :in_payload(frame)
-        return :too_large(TooLarge { header: @header, min_size })
-      }
-
-      // An empty part reports a message that a lower limit has dropped, and has nothing to skip.
-      if frame.is_last { _ = @joiner.end_message() }
-      return :too_large(TooLarge { header: @header.take(), min_size })
-    }
-
-    frame
+  _ = extend_within(edit @header, bytes, @format.widest_header_size)
+  if @header.size < @format.measure_header(@header) { return none }
+  frame = @format.read_header(@header) else {
+    @phase = :broken
+    @joiner.abandon_message()
+    return :bad_length(@header.take())
   }
 
-  if rest.payload_size > 0 {
-    @phase = :in_payload(rest)
+  @joiner.start_part(frame.payload_size)
+  if frame.payload_size == 0 { return @joiner.end_part(@header.take(), frame.is_last) }
+
+  @phase = :in_payload(frame)
+  min_size = try @joiner.take_report(frame.payload_size)
+  :too_large(TooLarge { header: @header, min_size })
+}
+
+// Takes in the first bytes of `rest`, and ends the frame if they're all of it.
+fn Decoder.accept_payload(edit self, bytes: [u8], rest: Frame) -> Event? {
+  require @phase == :in_payload(rest), 0 < bytes.size <= rest.payload_size
+
+  claim (old self).reads(bytes, outcome_if_any(result), self)
+  claim if result is some(event) { @allows(event) }
+
+  @joiner.add(bytes, rest)
+  payload_size = rest.payload_size - u64(bytes.size)
+  if payload_size > 0 {
+    @phase = :in_payload(Frame { ..rest, payload_size })
     return none
   }
 
   @phase = :in_header
-  header = @header.take()
-  if not rest.is_last { return none }
-  :message(Message { header, payload: try @joiner.end_message() })
+  @joiner.end_part(@header.take(), rest.is_last)
 }
