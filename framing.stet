@@ -15,7 +15,9 @@ pub module
 must not panic
 must terminate
 
-part header
+part layout
+part format
+part fixed
 part varying
 part wrap
 part decoder

@@ -1,8 +1,6 @@
-// Lengths whose width varies from frame to frame. Each method here is the counterpart of one for a
-// fixed length, and is kept apart so that a fixed length doesn't pay for it.
+// Lengths whose width varies from frame to frame. They're kept apart from fixed.stet, so that a
+// fixed length doesn't pay for them.
 part of framing
-
-type Width = Int where 1 <= it <= 10
 
 // How many bytes a length takes. A malformed one ends at the first byte that shows it.
 data Span { width: Width, is_malformed: Bool }
