@@ -1,4 +1,5 @@
-// Lengths of a fixed width, which may hold the bit for continued parts.
+// Lengths of a fixed width, which may hold the bit for continued parts. That width is both the
+// format's `narrowest` and its `widest`.
 part of framing
 
 type FixedWidth = Int where 1 <= it <= 8
@@ -8,7 +9,7 @@ fn Format.read_fixed_header(self, header: [u8]) -> Frame? {
 
   claim @says(header, result)
 
-  number = read_number(header[@length_at..@length_at + @length_size], @byte_order)
+  number = read_number(header[@length_at..@length_at + @narrowest], @byte_order)
   (length, is_set) = match @flag {
     :absent => (number, false)
     :in_length(place) => remove_bit(number, place)
@@ -29,11 +30,11 @@ fn Format.write_fixed_header(self, edit header: [u8], frame: Frame) {
   var number = frame.payload_size + u64(@overhead)
   match @flag {
     :absent => {}
-    :in_length(place) => number = insert_bit(number, @length_size, place, is_set)
+    :in_length(place) => number = insert_bit(number, @narrowest, place, is_set)
     :in_byte(at, bit) => header[at] = set_bit(header[at], bit, is_set)
   }
 
-  write_number(edit header[@length_at..@length_at + @length_size], @byte_order, number)
+  write_number(edit header[@length_at..@length_at + @narrowest], @byte_order, number)
 }
 
 // Takes one bit out of a number, and moves the higher ones down.

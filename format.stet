@@ -21,7 +21,7 @@ pub type Format {
   pub readonly header_size: Size,
   pub readonly widest_header_size: Size,
   length_at: Size,
-  length_size: FixedWidth,
+  narrowest: FixedWidth,  // The length's width is from this to `widest`.
   widest: Width,
   overhead: Size,  // How many of the header's bytes the length counts.
   max_payload: u64,
@@ -33,27 +33,25 @@ pub type Format {
   byte_order: ByteOrder,
   counts_itself: Bool,
 }
-  where length_at + length_size <= header_size,
-    widest_header_size == header_size + widest - length_size,
+  where length_at + narrowest <= header_size,
+    widest_header_size == header_size + widest - narrowest,
     match length_form {
-      :fixed => widest == length_size
-      :base_128 => length_size == 1
-      :short_or_long => length_size == 1 and widest <= 9
+      :fixed => widest == narrowest
+      :base_128 => narrowest == 1
+      :short_or_long => narrowest == 1 and widest <= 9
     },
-    overhead + (if counts_itself { widest - length_size } else { 0 })
-      < max_length(length_form, widest, flag),
-    max_payload
-      == max_length(length_form, widest, flag)
-        - u64(overhead + (if counts_itself { widest - length_size } else { 0 })),
+    max_payload > 0,
+    i128(max_payload) + counted_bytes(overhead, counts_itself, widest - narrowest)
+      == max_length(length_form, widest, flag),
     match flag {
       :absent => true
-      :in_length(place) => length_form is :fixed and place < 8 * length_size
-      :in_byte(at, _) => at < length_at or length_at + length_size <= at < header_size
+      :in_length(place) => length_form is :fixed and place < 8 * narrowest
+      :in_byte(at, _) => at < length_at or length_at + narrowest <= at < header_size
     }
 
 // The most bytes of payload that one frame can carry.
 pub fn Format.max_frame_payload(self) -> u64 {
-  spec length_bits = 8 * @length_size - (if @flag is :in_length(_) { 1 } else { 0 })
+  spec length_bits = 8 * @narrowest - (if @flag is :in_length(_) { 1 } else { 0 })
   claim if @length_form is :fixed {
     result + @overhead == (1 << length_bits) - 1
   } else {
@@ -61,6 +59,11 @@ pub fn Format.max_frame_payload(self) -> u64 {
   }
 
   @max_payload
+}
+
+// How many of the header's bytes a length counts, once it's `growth` bytes over its narrowest.
+fn counted_bytes(overhead: Size, counts_itself: Bool, growth: Size) -> u64 {
+  u64(overhead + (if counts_itself { growth } else { 0 }))
 }
 
 // The largest number that a length of this width can say.

@@ -76,12 +76,12 @@ pub fn Format.new(layout: Layout) -> Format fails LayoutError {
 
   length_form = layout.length_form
   widest = find_widest(layout)
-  length_size = if length_form is :fixed { widest } else { 1 }
+  narrowest = if length_form is :fixed { widest } else { 1 }
   length_at = layout.length_at
-  length_end = length_at + length_size
+  length_end = length_at + narrowest
   header_size = (layout.header_size else Size.of(length_end)) else fail :length_outside_header
   if length_end > header_size { fail :length_outside_header }
-  growth = widest - length_size
+  growth = widest - narrowest
   widest_header_size = Size.of(header_size + growth) else fail :length_outside_header
 
   counts_itself = layout.counts is :from_length | :whole_frame
@@ -92,8 +92,8 @@ pub fn Format.new(layout: Layout) -> Format fails LayoutError {
     :whole_frame => header_size
   }
 
-  flag = find_flag(layout, length_size, header_size)
-  widest_overhead = overhead + (if counts_itself { growth } else { 0 })
+  flag = find_flag(layout, narrowest, header_size)
+  widest_overhead = counted_bytes(overhead, counts_itself, growth)
   most = max_length(length_form, widest, flag)
   if widest_overhead >= most { fail :no_room_for_payload }
   format = Format {
@@ -101,12 +101,12 @@ pub fn Format.new(layout: Layout) -> Format fails LayoutError {
     widest_header_size,
     length_at,
     length_form,
-    length_size,
+    narrowest,
     widest,
     byte_order: layout.byte_order,
     overhead,
     counts_itself,
-    max_payload: most - u64(widest_overhead),
+    max_payload: most - widest_overhead,
     flag,
     flag_means: layout.more_bit?.means else :more_follow,
   }
@@ -127,15 +127,15 @@ fn find_widest(layout: Layout) -> Width fails LayoutError {
   }
 }
 
-fn find_flag(layout: Layout, length_size: FixedWidth, header_size: Size) -> Flag fails LayoutError {
+fn find_flag(layout: Layout, narrowest: FixedWidth, header_size: Size) -> Flag fails LayoutError {
   more = layout.more_bit else return :absent
   if more.byte >= header_size or more.bit >= 8 { fail :bit_outside_header }
   offset = more.byte - layout.length_at
-  if offset < 0 or offset >= length_size { return :in_byte(more.byte, more.bit) }
+  if offset < 0 or offset >= narrowest { return :in_byte(more.byte, more.bit) }
   if layout.length_form is not :fixed { fail :bit_in_length }
 
   lower_bytes = match layout.byte_order {
-    :big_endian => length_size - 1 - offset
+    :big_endian => narrowest - 1 - offset
     :little_endian => offset
   }
 

@@ -86,7 +86,7 @@ pub spec fn Format.extent(self, bytes: [u8]) -> Int {
   claim 1 <= result <= @widest_header_size
   claim if @length_form is :fixed { result == @header_size }
 
-  @width(bytes) + (if @is_malformed(bytes) { @length_at } else { @header_size - @length_size })
+  @width(bytes) + (if @is_malformed(bytes) { @length_at } else { @header_size - @narrowest })
 }
 
 pub spec fn Format.is_malformed(self, bytes: [u8]) -> Bool {
@@ -99,7 +99,7 @@ pub spec fn Format.is_header(self, bytes: [u8]) -> Bool {
 }
 
 spec fn Format.width(self, bytes: [u8]) -> Int {
-  if @length_form is :fixed { @length_size } else { @varying().width(bytes) }
+  if @length_form is :fixed { @narrowest } else { @varying().width(bytes) }
 }
 
 spec fn Format.varying(self) -> Varying {
@@ -108,7 +108,7 @@ spec fn Format.varying(self) -> Varying {
 
 // A header's byte, by the position that it would have if the length were at its narrowest.
 spec fn Format.stated_byte(self, bytes: [u8], at: Int) -> u8 {
-  byte_at(bytes, if at < @length_at { at } else { at + @width(bytes) - @length_size })
+  byte_at(bytes, if at < @length_at { at } else { at + @width(bytes) - @narrowest })
 }
 
 // The size of a header's payload. It's negative if the length is malformed, or too small to count
@@ -120,14 +120,14 @@ pub spec fn Format.announced_size(self, header: [u8]) -> Int {
 
   if not @is_header(header) { return -1 }
   if @length_form is not :fixed { return @varying().number(header) - @counted(@width(header)) }
-  number = number_in(header[@length_at..@length_at + @length_size], @byte_order)
+  number = number_in(header[@length_at..@length_at + @narrowest], @byte_order)
   length = if @flag is :in_length(place) { without_bit(number, place) } else { number }
   length - @overhead
 }
 
 // How many of the header's bytes a length of this width counts.
 spec fn Format.counted(self, width: Int) -> Int {
-  @overhead + (if @counts_itself { width - @length_size } else { 0 })
+  @overhead + (if @counts_itself { width - @narrowest } else { 0 })
 }
 
 spec fn Format.marks_last_part(self, header: [u8]) -> Bool {
@@ -138,7 +138,7 @@ spec fn Format.marks_last_part(self, header: [u8]) -> Bool {
   is_set = match @flag {
     :absent => return true
     :in_length(place) =>
-      has_bit(number_in(header[@length_at..@length_at + @length_size], @byte_order), place)
+      has_bit(number_in(header[@length_at..@length_at + @narrowest], @byte_order), place)
     :in_byte(at, bit) => has_bit(@stated_byte(header, at), bit)
   }
 
@@ -353,7 +353,7 @@ pub spec fn Format.has_other_bits(self, header: [u8], given: [u8]) -> Bool {
 
 // A mask of the bits in this byte of a header that are neither the length nor the bit for parts.
 spec fn Format.other_bits(self, at: Int) -> u8 {
-  if @length_at <= at < @length_at + @length_size { return 0 }
+  if @length_at <= at < @length_at + @narrowest { return 0 }
   if @flag is :in_byte(byte, bit) and byte == at { all_but(bit) } else { 0xff }
 }
 

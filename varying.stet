@@ -125,7 +125,7 @@ fn Format.narrowest_width(self, payload_size: u64) -> Width {
 
 // How many of the header's bytes a length of this width counts.
 fn Format.overhead_at(self, width: Width) -> u64 {
-  u64(@overhead + (if @counts_itself { width - 1 } else { 0 }))
+  counted_bytes(@overhead, @counts_itself, width - 1)
 }
 
 // Where one of the header's other bytes is, once the length has this width.

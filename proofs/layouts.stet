@@ -6,7 +6,7 @@ spec fn Format.is_made_from(self, layout: Layout) -> Bool {
   @header_size == layout.header_end()
     and @length_at == layout.length_at
     and @length_form == layout.length_form
-    and @length_size == layout.stated_width()
+    and @narrowest == layout.stated_width()
     and @widest == layout.length_size
     and @byte_order == layout.byte_order
     and @overhead == layout.counted_header_bytes(0)
@@ -15,7 +15,7 @@ spec fn Format.is_made_from(self, layout: Layout) -> Bool {
       more.bit < 8 and @flag_means == more.means and match @flag {
         :absent => false
         :in_length(place) => layout.is_in_length(more.byte)
-          and place == 8 * (@length_size - 1 - higher_bytes(layout, more.byte)) + more.bit
+          and place == 8 * (@narrowest - 1 - higher_bytes(layout, more.byte)) + more.bit
         :in_byte(at, bit) => at == more.byte and bit == more.bit
       }
     } else {
