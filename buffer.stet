@@ -1,8 +1,8 @@
 // Holding a payload as it arrives, in no more memory than it's allowed.
 //
-// A buffer is usually one list, whose room doubles each time it passes a power of two. A limit that
-// moves can leave it with no spare room in between, and growing the list then could copy all of it
-// for every read. So from then on the payload is kept in pieces, which are joined as they come near
+// A buffer is usually one list, whose capacity doubles each time its size passes a power of two. A
+// limit that moves can leave it full in between, and growing the list then could copy all of it for
+// every read. So from then on the payload is kept in pieces, which are joined as they come near
 // each other's size.
 part of framing
 
@@ -14,11 +14,14 @@ const small_size = 4096  // Up to this, copying a list is as cheap as starting a
 
 // A task is charged up to 12 KiB at a time for blocks of 1 KiB or less. So a piece, and the list of
 // pieces, cost it less if they start just over that.
-const least_piece_room = 1025
-const piece_list_room = 43
+const least_large_block = 1025
+
+// What each piece takes in that list: a pointer, a size and a capacity.
+const piece_entry_size = 24
+const piece_list_capacity = least_large_block.ceil_div(piece_entry_size)
 
 type Buffer =
-  | whole(List<u8>, Size)  // With how many bytes are reserved for it, though a copy may have fewer.
+  | whole(List<u8>, Size)  // With its capacity, though a copy may have less.
   | in_pieces(Pieces)
 
 type Pieces { list: List<List<u8>>, size: Size }
@@ -35,6 +38,9 @@ fn Buffer.size(self) -> Size {
 }
 
 // Appends bytes to a buffer that may reserve up to `most`.
+//
+// A steady limit only ever takes the first two branches. The capacity is then a power of two, or
+// else `most`, so bytes that don't fit always pass a power of two.
 fn Buffer.add(edit self, bytes: [u8], most: Size) {
   require 0 < bytes.size <= most - @size()
 
@@ -42,30 +48,35 @@ fn Buffer.add(edit self, bytes: [u8], most: Size) {
   claim @bytes() == old @bytes() + bytes
 
   match edit self {
-    :whole(list, room) => if bytes.size <= room - list.size {
-      list.reserve_exact(room - list.size)  // Without this, a copy's list would double.
+    :whole(list, capacity) => if bytes.size <= capacity - list.size {
+      // The bytes fit. A copy has to reserve its capacity again, or `extend` would double it.
+      list.reserve_exact(capacity - list.size)
       list.extend(bytes)
     } else if list.is_empty() or passes_power_of_two(list.size, list.size + bytes.size) {
-      room = extend_within(edit list, bytes, most)
-    } else if list.size < max(room, small_size) {
-      extend_exactly(edit list, bytes)  // This uses up any spare room, which a piece can't have.
-      room = list.size
+      // It's time to double, which happens only once for each power of two.
+      capacity = extend_within(edit list, bytes, most)
+    } else if list.size < max(capacity, small_size) {
+      // An earlier limit cut the capacity short, and the next could undo any doubling. But the list
+      // is cheap to copy, or has spare capacity to use up, which a piece can't have.
+      extend_exactly(edit list, bytes)
+      capacity = list.size
     } else {
+      // An earlier limit left the list full, and it's too large to copy for every read.
       self = :in_pieces(Pieces(list.take(), bytes))
     }
     :in_pieces(pieces) => pieces.add(bytes)
   }
 }
 
-// Frees the spare room if it's over the limit. That copies the bytes, but they can't get spare room
-// again before the next power of two.
+// Frees the spare capacity if it's over the limit. That copies the bytes, but they can't get spare
+// capacity again before the next power of two.
 fn Buffer.trim(edit self, limit: Size) {
   claim @size() == old @size()
   claim @bytes() == old @bytes()
 
-  if edit self is :whole(list, room) and room > limit {
+  if edit self is :whole(list, capacity) and capacity > limit {
     list.shrink_to_fit()
-    room = list.size
+    capacity = list.size
   }
 }
 
@@ -95,7 +106,7 @@ fn Pieces.new(take first: List<u8>, more: [u8]) -> Pieces {
 
   size = first.size
   var list = List<List<u8>>()
-  list.reserve_exact(piece_list_room)
+  list.reserve_exact(piece_list_capacity)
   list.push(first)
   var pieces = Pieces { list, size }
   pieces.add(more)
@@ -120,7 +131,7 @@ fn Pieces.add(edit self, bytes: [u8]) {
     extend_exactly(edit last, bytes)
   } else {
     var piece = List<u8>()
-    piece.reserve_exact(max(bytes.size, least_piece_room))
+    piece.reserve_exact(max(bytes.size, least_large_block))
     piece.extend(bytes)
     @list.push(piece)
   }
@@ -146,46 +157,4 @@ fn join_last_two(edit list: List<List<u8>>) {
 
   last = list.remove(list.size - 1)
   extend_exactly(edit list[list.size - 1], last)
-}
-
-fn extend_exactly(edit list: List<u8>, bytes: [u8]) {
-  claim list.size == old list.size + bytes.size
-
-  list.reserve_exact(bytes.size)
-  list.extend(bytes)
-}
-
-// Whether there's a power of two that's at least `before` and less than `after`.
-fn passes_power_of_two(before: Size, after: Size) -> Bool {
-  require 0 < before < after
-
-  2 * before <= 1 << (after - 1).bit_width()
-}
-
-// Appends bytes to a buffer that will never hold more than `most`. Its memory doubles as bytes
-// arrive, so a header alone can't make it large, but stops at `most`, which `extend` would pass.
-// Returns how many bytes it then has room for.
-fn extend_within(edit buffer: List<u8>, bytes: [u8], most: Size) -> Size {
-  require 0 < bytes.size <= most - buffer.size
-
-  claim buffer.size == old buffer.size + bytes.size and buffer.size <= result <= most
-
-  // Most headers and payloads arrive whole, and a copy is quicker than reserving and appending.
-  if bytes.size == most {
-    buffer = copy bytes
-    return most
-  }
-
-  room = capacity_for(buffer.size + bytes.size, most)
-  buffer.reserve_exact(room - buffer.size)
-  buffer.extend(bytes)
-  room
-}
-
-fn capacity_for(size: Size, most: Size) -> Size {
-  require 0 < size <= most
-
-  claim size <= result <= min(2 * size, most)
-
-  min(1 << u64(size).bit_width(), most)
 }

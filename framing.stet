@@ -23,6 +23,7 @@ part wrap
 part decoder
 part joiner
 part buffer
+part growth
 part meaning
 part layout_meaning
 part varying_meaning

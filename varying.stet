@@ -76,7 +76,7 @@ fn Format.append_varying_header(self, edit wire: List<u8>, given: [u8], frame: F
   proof narrowest_is_shortest(self, wire[start..])
 }
 
-// Sets the length and the bit for continued parts in a header that has room for this width.
+// Sets the length and the bit for continued parts in a header that has a length of this width.
 fn Format.write_varying_header(self, edit header: [u8], width: Width, frame: Frame) {
   require @length_form is not :fixed, width <= @widest, header.size == @header_size + width - 1
   require frame.payload_size + @overhead_at(width) <= max_length(@length_form, width, @flag)
@@ -109,12 +109,12 @@ fn Format.narrowest_width(self, payload_size: u64) -> Width {
   require @length_form is not :fixed, payload_size <= @max_frame_payload()
 
   claim result <= @widest
-  claim payload_size <= @room(result)
+  claim payload_size <= @max_payload_at(result)
   claim payload_size + @overhead_at(result) <= max_length(@length_form, result, @flag)
-  claim every narrower in 1..result { payload_size > @room(narrower) }
+  claim every narrower in 1..result { payload_size > @max_payload_at(narrower) }
 
   for width in 1..@widest {
-    invariant every narrower in 1..width { payload_size > @room(narrower) }
+    invariant every narrower in 1..width { payload_size > @max_payload_at(narrower) }
 
     most = max_length(@length_form, width, @flag)
     if @overhead_at(width) <= most and payload_size <= most - @overhead_at(width) { return width }

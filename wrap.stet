@@ -68,27 +68,27 @@ pub fn Format.wrap_into(
   }
 
   if options.header.size > @measure_header(options.header) { fail :header_too_long }
-  room = Int(min(@max_frame_payload(), u64(options.max_part_size)))
-  if payload.size > room and @flag is :absent { fail :payload_too_long(room) }
+  part_size = Int(min(@max_frame_payload(), u64(options.max_part_size)))
+  if payload.size > part_size and @flag is :absent { fail :payload_too_long(part_size) }
 
   wire.reserve(@widest_header_size + payload.size)
   var at = 0
-  while payload.size - at > room {
+  while payload.size - at > part_size {
     // What has been appended so far is the start of this message, with more parts to come.
     invariant @are_full_parts(wire[old wire.size..], payload[..at], options, false)
 
     spec written = wire[old wire.size..]
-    @append_frame(edit wire, options, payload[at..at + room], false)
+    @append_frame(edit wire, options, payload[at..at + part_size], false)
     proof parts_join(
       self,
       wire[old wire.size..],
-      payload[..at + room],
+      payload[..at + part_size],
       options,
       written.size,
       at,
       false,
     )
-    at += room
+    at += part_size
   }
 
   spec written = wire[old wire.size..]

@@ -76,16 +76,18 @@ proof fn announced_size_fits(format: Format, header: [u8]) {
 
   spec width = format.width(header)
   claim header.size == format.header_size + width - 1
-  claim format.announced_size(header) <= format.room(width)
+  claim format.announced_size(header) <= format.max_payload_at(width)
 }
 
 // The most payload that a length of this width can count.
-spec fn Format.room(self, width: Int) -> Int { @varying().largest(width) - @counted(width) }
+spec fn Format.max_payload_at(self, width: Int) -> Int {
+  @varying().largest(width) - @counted(width)
+}
 
 proof fn narrowest_is_shortest(format: Format, header: [u8]) {
   require format.length_form is not :fixed, format.announced_size(header) >= 0
   require every narrower in 1..format.width(header) {
-    format.announced_size(header) > format.room(narrower)
+    format.announced_size(header) > format.max_payload_at(narrower)
   }
 
   claim format.is_shortest(header)
