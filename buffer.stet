@@ -37,6 +37,19 @@ fn Buffer.size(self) -> Size {
   }
 }
 
+// The bytes that it holds, however they're kept.
+spec fn Buffer.bytes(self) -> [u8] {
+  match self {
+    :whole(list, _) => list
+    :in_pieces(pieces) => all_bytes(pieces.list)
+  }
+}
+
+spec fn all_bytes(pieces: [List<u8>]) -> [u8] {
+  last = pieces.last() else return []
+  all_bytes(pieces[..pieces.size - 1]) + last
+}
+
 // Appends bytes to a buffer that may reserve up to `most`.
 //
 // A steady limit only ever takes the first two branches. The capacity is then a power of two, or

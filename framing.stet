@@ -27,6 +27,8 @@ part growth
 part meaning
 part layout_meaning
 part varying_meaning
+part wrap_meaning
+part decoder_meaning
 part laws
 part proofs/lemmas
 part proofs/layouts

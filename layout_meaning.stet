@@ -3,8 +3,8 @@
 // short.
 part of framing
 
-// Whether a format is the one that a layout describes. meaning.stet asks nothing else of a format,
-// so each law about that format is one about the layout.
+// Whether a format is the one that a layout describes. The other definitions ask nothing else of a
+// format, so each law about that format is one about the layout.
 pub spec fn Format.follows(self, layout: Layout) -> Bool {
   @header_size == layout.header_end()
     and @widest_header_size == layout.widest_header_end()
