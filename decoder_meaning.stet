@@ -18,7 +18,7 @@ pub spec fn Decoder.future_under(self, limit: Int, stream: [u8]) -> [Outcome] {
   }
 }
 
-const highest_limit = 1 << 56
+internal const highest_limit = 1 << 56  // The most that a `Size` can be.
 
 pub spec fn Decoder.unlimited_future(self, stream: [u8]) -> [Outcome] {
   @future_under(highest_limit, stream)

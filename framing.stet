@@ -30,7 +30,8 @@ part varying_meaning
 part wrap_meaning
 part decoder_meaning
 part laws
-part proofs/lemmas
+part proofs/headers
+part proofs/messages
 part proofs/layouts
 part proofs/limits
 part proofs/varying

@@ -1,5 +1,9 @@
-// What a sender's message comes to at the receiver. These would fail if `read_stream` were a
-// wrong account of the format, which the decoder's own claims wouldn't notice.
+// Laws about streams, which follow from the definitions of their meaning. In order, they say
+// what a sender's message comes to at the receiver, how a header that has partly arrived is read,
+// and what a decoder will go on to report. The terms that they use are at the end.
+//
+// The first two kinds would fail if `read_stream` were a wrong account of the format, which the
+// decoder's own claims wouldn't notice.
 part of framing
 
 // A message gives exactly one event, and what follows it is read as if the stream began there.
@@ -47,6 +51,19 @@ pub proof fn unfinished_message_is_awaited(
   claim if payload.size <= limit { has_no_event(all) }
 
   rest_is_awaited(format, limit, :nothing, wire, payload, arrived)
+}
+
+// A frame that's a whole message by a layout is one by its format.
+pub proof fn frame_is_carried(format: Format, layout: Layout, frame: [u8]) {
+  spec end = layout.extent(frame)
+
+  require format.follows(layout), 0 <= end <= frame.size
+  require layout.announced_size(frame[..end]) == frame.size - end
+  require layout.marks_last_part(frame[..end])
+
+  claim format.carries(frame, frame[end..])
+
+  extent_is_kept(format, frame[..end], frame)
 }
 
 // Partway through a header, what's needed is the fewest bytes that could complete it: none of these
@@ -102,19 +119,6 @@ pub proof fn next_message_is_judged(decoder: Decoder, stream: [u8]) {
 
   (so_far, rest) = decoder.at_next_header(stream)
   frames_are_judged(decoder.format, decoder.joiner.limit, so_far, rest)
-}
-
-// A frame that's a whole message by a layout is one by its format.
-pub proof fn frame_is_carried(format: Format, layout: Layout, frame: [u8]) {
-  spec end = layout.extent(frame)
-
-  require format.follows(layout), 0 <= end <= frame.size
-  require layout.announced_size(frame[..end]) == frame.size - end
-  require layout.marks_last_part(frame[..end])
-
-  claim format.carries(frame, frame[end..])
-
-  extent_is_kept(format, frame[..end], frame)
 }
 
 // Reading the bytes before a cut, and then those after it, is reading all of them.

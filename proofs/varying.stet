@@ -1,4 +1,4 @@
-// Why a length that varies is read the same way however much of the stream has arrived.
+// Why a length that varies is read as its definition says, and written as narrow as it can be.
 part of framing
 
 // Only a tenth byte can take a number in base 128 over 64 bits.
@@ -37,37 +37,6 @@ proof fn length_is_kept(length: Varying, bytes: [u8], longer: [u8]) {
     last = length.at + length.width(bytes) - 1
     prove byte_at(bytes, last) == if last < bytes.size { byte_at(longer, last) } else { 0 }
   }
-}
-
-// How far `next_stop` says to read.
-spec fn Format.stop(self, bytes: [u8]) -> Int {
-  length_end = @length_at + @width(bytes)
-  if @length_form is not :fixed and bytes.size < length_end { length_end } else { @extent(bytes) }
-}
-
-// More bytes don't change a header that's all there, and can't end another before its next stop.
-// Unless they make it malformed, they can't shorten it either.
-proof fn extent_is_kept(format: Format, bytes: [u8], longer: [u8]) {
-  require bytes.is_prefix_of(longer)
-
-  claim if format.extent(bytes) <= bytes.size {
-    format.extent(longer) == format.extent(bytes)
-      and format.is_malformed(longer) == format.is_malformed(bytes)
-  } else {
-    bytes.size < format.stop(bytes) <= format.extent(longer) and not format.is_malformed(bytes)
-  }
-
-  claim format.is_malformed(longer) or format.extent(bytes) <= format.extent(longer)
-
-  if format.length_form is not :fixed { length_is_kept(format.varying(), bytes, longer) }
-}
-
-proof fn zeros_change_nothing(format: Format, bytes: [u8], count: Int) {
-  require count >= 0
-
-  spec filled = bytes + repeated_byte(0, count)
-  claim format.extent(filled) == format.extent(bytes)
-  claim format.is_malformed(filled) == format.is_malformed(bytes)
 }
 
 // No header announces more than its length's width can say.

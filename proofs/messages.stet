@@ -1,3 +1,5 @@
+// Why what holds of one frame holds of a message in any number of parts, as it's wrapped and as
+// it's read. Each lemma goes through the parts in turn.
 part of framing
 
 // If the bytes before a cut start a message, and those after it go on with it, so do all of them.
