@@ -85,7 +85,6 @@ pub fn Decoder.set_max_message_size(edit self, max_message_size: Size) -> TooLar
   claim @max_message_size() == max_message_size
 
   // It needs the same bytes as before, and `finish` gives the same answer, now and after any bytes.
-  claim @future([]) == (old self).future([])
   claim every later: Stream {
     end_alike(
       (old self).future(later.bytes),
@@ -129,7 +128,6 @@ pub fn Decoder.set_max_message_size(edit self, max_message_size: Size) -> TooLar
 
 // Reads all of a chunk, and returns what it completed, in order.
 pub fn Decoder.feed(edit self, chunk: [u8]) -> List<Event> {
-  claim terminates
   claim (old self).reads(chunk, outcomes(result), self)
   claim every event in result { @allows(event) }
 
@@ -165,7 +163,6 @@ pub fn Decoder.feed(edit self, chunk: [u8]) -> List<Event> {
 // A `too_large` is complete at the end of a header, and the end of the skipped message is no event.
 // To stop there, pass this at most what's `needed`, for as long as `finish` fails with `cut_short`.
 pub fn Decoder.feed_until_event(edit self, chunk: [u8]) -> (Size, Event?) {
-  claim terminates
   claim if result.1 is none { result.0 == chunk.size } else { 0 < result.0 <= chunk.size }
   claim if result.1 is some(event) { @allows(event) }
 

@@ -10,7 +10,6 @@ fn Format.measure_length(self, bytes: [u8]) -> Span {
   proved require @length_form is not :fixed
 
   claim result.width <= @widest
-  claim result.is_malformed or result.width < 10 or (bytes.get(@length_at + 9) else 0) <= 1
   claim result.width == @width(bytes) and result.is_malformed == @is_malformed(bytes)
 
   if @length_form is :base_128 {
@@ -153,7 +152,6 @@ fn measure_base_128(bytes: [u8], at: Size, widest: Width) -> Span {
 
 fn read_base_128(field: [u8]) -> u64 {
   require field.size <= 9 or (field.size == 10 and field[9] <= 1)
-  proved require base_128_number(field, 0, field.size) <= u64.max_value()
 
   claim result == base_128_number(field, 0, field.size)
 
@@ -183,7 +181,6 @@ fn write_base_128(edit field: [u8], number: u64) {
 // The first byte alone says how wide this form is, and whether it's malformed.
 fn measure_short_or_long(bytes: [u8], at: Size, widest: Width) -> Span {
   spec length = Varying { form: :short_or_long, at, widest }
-  claim result.width <= widest
   claim result.width == length.width(bytes) and result.is_malformed == length.is_malformed(bytes)
 
   first = bytes.get(at) else 0

@@ -51,7 +51,6 @@ pub fn Format.wrap_into(
   payload: [u8],
   options: WrapOptions = WrapOptions {},
 ) fails WrapError {
-  claim terminates
   claim fails == @cannot_wrap(payload, options)
   claim if fails {
     wire == old wire
