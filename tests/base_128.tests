@@ -1,5 +1,6 @@
 import framing { Decoder, Event, Format, Layout, MoreBit, WrapOptions }
-import ./events { filler, message, too_large }
+import ./answers { message, too_large }
+import ./payloads { filler }
 import ./protocols { mqtt, protobuf, self_counting, trailing_flags }
 
 const protobuf_headers: List<(Size, List<u8>)> = [

@@ -1,5 +1,6 @@
 import framing { Decoder, TooLarge }
-import ./events { filler, message, too_large }
+import ./answers { message, too_large }
+import ./payloads { filler }
 import ./protocols { mqtt, onc_rpc, protobuf, seven_bits, tds, trailing_flags }
 
 test "a limit that's raised between messages judges the next ones" {

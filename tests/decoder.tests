@@ -1,5 +1,5 @@
 import framing { Decoder, EndError, Event, Format, Layout }
-import ./events { is_clean, message, too_large }
+import ./answers { is_clean, message, too_large }
 import ./protocols { modbus, mqtt, one_byte, plan9, postgres, seven_bits }
 
 test "the same messages come out wherever the stream is cut" {

@@ -1,5 +1,5 @@
 import framing { Decoder, Event, Format, Layout }
-import ./events { message, too_large }
+import ./answers { message, too_large }
 import ./protocols { one_byte, postgres }
 
 test "a message over the limit is reported once, and the next one is read" {

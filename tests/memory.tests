@@ -4,13 +4,11 @@ import framing { Decoder, Event, Format, Layout, MoreBit, TooLarge, WrapOptions 
 import runtime
 import sim
 import tasks
-import ./events { filler }
+import ./payloads { Conversation, filler }
 
 type HeaderSize = Int where 3 <= it <= 70
 type ByteCount = Int where 0 <= it <= 700
-type PieceSize = Int where 1 <= it <= 300
-data Outgoing { size: ByteCount, part_size: PieceSize }
-type Conversation = List<Outgoing> where it.size <= 4
+type ShortSize = Int where 1 <= it <= 300
 
 // The runtime only counts what's in use for a task that has a limit.
 const counted = tasks.Limits { memory: 1 << 30 }
@@ -75,8 +73,8 @@ fn message_of(format: Format, size: Int, max_part_size: Int) -> List<u8> {
 test "a decoder's memory stays within the limit and one header, and follows what has arrived" (
   header_size: HeaderSize,
   limit: ByteCount,
-  sent: Conversation,
-  chunk_size: PieceSize,
+  sent: Conversation<ByteCount, ShortSize>,
+  chunk_size: ShortSize,
 ) {
   format = with_parts(header_size)
   stream = sent.flat_map(outgoing => message_of(format, outgoing.size, outgoing.part_size))
@@ -150,8 +148,8 @@ test "the earlier parts are freed at a bad length, since they can never be deliv
 test "where the length varies, the memory stays within the limit and the widest header" (
   header_size: HeaderSize,
   limit: ByteCount,
-  sent: Conversation,
-  chunk_size: PieceSize,
+  sent: Conversation<ByteCount, ShortSize>,
+  chunk_size: ShortSize,
 ) {
   format = Format(Layout {
     length_form: each(:base_128, :short_or_long),
@@ -171,8 +169,8 @@ test "where the length varies, the memory stays within the limit and the widest 
 type Changes = List<ByteCount> where it.size > 0
 
 test "a decoder's memory stays within the limit that was set last" (
-  sent: Conversation,
-  chunk_size: PieceSize,
+  sent: Conversation<ByteCount, ShortSize>,
+  chunk_size: ShortSize,
   changes: Changes,
 ) {
   format = with_parts(3)
@@ -303,7 +301,7 @@ test "a decoder's memory keeps its bounds wherever it's copied, and whatever lim
 }
 
 // A read, under a limit that's this far above what it needs, or else a high one.
-data Move { read_size: PieceSize, slack: ByteCount? }
+data Move { read_size: ShortSize, slack: ByteCount? }
 type Moves = List<Move> where it.size > 0
 type LargeSize = Int where 20_000 <= it <= 100_000
 
@@ -327,7 +325,7 @@ fn feed_under(edit decoder: Decoder, stream: [u8], part_size: Int, moves: [Move]
 // A buffer that's moved has to be allocated again, so this bounds the time that's spent on that.
 test "however the limit moves, a message is whole, and is allocated only a few times over" (
   size: LargeSize,
-  part_size: PieceSize,
+  part_size: ShortSize,
   moves: Moves,
 ) {
   format = with_parts(3)

@@ -3,7 +3,7 @@
 import framing {
   BitMeaning, ByteOrder, Counts, Decoder, Event, Format, Layout, LengthForm, MoreBit, WrapOptions,
 }
-import ./events { is_clean, message, too_large }
+import ./answers { is_clean, message, too_large }
 
 type UpToTwo = Int where 0 <= it <= 2
 type UpToSeven = Int where 0 <= it <= 7
@@ -220,33 +220,33 @@ fn expect_agreement(
 }
 
 type Payload = List<u8> where it.size <= 16
-data Outgoing { payload: Payload, header: [u8; 12], part_size: ChunkSize }
-type Conversation = List<Outgoing> where it.size <= 6
+data WrapCall { payload: Payload, header: [u8; 12], part_size: ChunkSize }
+type WrapCalls = List<WrapCall> where it.size <= 6
 
-fn wrapped(shape: Shape, outgoing: Outgoing) -> List<u8> {
-  var header = copy outgoing.header[..shape.header_size()]
+fn wrapped(shape: Shape, call: WrapCall) -> List<u8> {
+  var header = copy call.header[..shape.header_size()]
   if shape.form is not :fixed { header[shape.before] %= 128 }  // This makes its length one byte.
   options = WrapOptions {
     header,
-    max_part_size: if shape.layout().more_bit is none { 16 } else { outgoing.part_size },
+    max_part_size: if shape.layout().more_bit is none { 16 } else { call.part_size },
   }
 
-  Format(shape.layout()).wrap(outgoing.payload, options)
+  Format(shape.layout()).wrap(call.payload, options)
 }
 
-test "the plain reader gets back what's wrapped" (shape: Shape, outgoing: Outgoing) {
-  reading = plain_read(shape, [Setting { at: 0, limit: 16 }], wrapped(shape, outgoing))
+test "the plain reader gets back what's wrapped" (shape: Shape, call: WrapCall) {
+  reading = plain_read(shape, [Setting { at: 0, limit: 16 }], wrapped(shape, call))
   expect reading.is_clean
-  expect reading.events is [:message(found)] and found.payload == outgoing.payload
+  expect reading.events is [:message(found)] and found.payload == call.payload
 }
 
 test "each part is as full as it may be, and keeps the header's other bits" (
   shape: Shape,
-  outgoing: Outgoing,
+  call: WrapCall,
 ) {
   more_bit = shape.layout().more_bit
-  most = if more_bit is none { 16 } else { outgoing.part_size }
-  wire = wrapped(shape, outgoing)
+  most = if more_bit is none { 16 } else { call.part_size }
+  wire = wrapped(shape, call)
   var at = 0
   while at < wire.size {
     header = wire[at..at + shape.header_size()]
@@ -255,7 +255,7 @@ test "each part is as full as it may be, and keeps the header's other bits" (
     for byte in 0..header.size {
       if shape.before <= byte < shape.before + shape.narrowest() { continue }
       ignored = if more_bit is some(more) and more.byte == byte { u8(1) << more.bit } else { 0 }
-      expect (header[byte] | ignored) == (outgoing.header[byte] | ignored)
+      expect (header[byte] | ignored) == (call.header[byte] | ignored)
     }
 
     at += header.size + Int(size)
@@ -265,10 +265,10 @@ test "each part is as full as it may be, and keeps the header's other bits" (
 test "the decoder agrees on wrapped messages" (
   shape: Shape,
   limit: Limit,
-  sent: Conversation,
+  sent: WrapCalls,
   sizes: List<ChunkSize>,
 ) {
-  expect_agreement(shape, limit, sent.flat_map(outgoing => wrapped(shape, outgoing)), sizes)
+  expect_agreement(shape, limit, sent.flat_map(call => wrapped(shape, call)), sizes)
 }
 
 test "the decoder agrees on any bytes" (
@@ -283,12 +283,12 @@ test "the decoder agrees on any bytes" (
 test "the decoder agrees on wrapped messages, and any bytes after them, while its limit changes" (
   shape: Shape,
   limit: Limit,
-  sent: Conversation,
+  sent: WrapCalls,
   later: List<u8>,
   sizes: List<ChunkSize>,
   changes: List<Limits>,
 ) {
-  stream = sent.flat_map(outgoing => wrapped(shape, outgoing)) + later
+  stream = sent.flat_map(call => wrapped(shape, call)) + later
   expect_agreement(shape, limit, stream, sizes, changes)
 }
 
@@ -337,11 +337,11 @@ test "every bit of every width is read as the plain reader does" {
 test "reading just what's needed ends exactly at each message's end" (
   shape: Shape,
   limit: Limit,
-  sent: Conversation,
+  sent: WrapCalls,
 ) {
   var decoder = Decoder(Format(shape.layout()), limit)
-  for outgoing in sent {
-    wire = wrapped(shape, outgoing)
+  for call in sent {
+    wire = wrapped(shape, call)
     var at = 0, events = List<Event>()
     while at < wire.size {
       needed = Int(decoder.needed())
@@ -351,10 +351,10 @@ test "reading just what's needed ends exactly at each message's end" (
     }
 
     expect decoder.finish() succeeds
-    if outgoing.payload.size > limit {
+    if call.payload.size > limit {
       expect events is [:too_large(_)]
     } else {
-      expect events is [:message(found)] and found.payload == outgoing.payload
+      expect events is [:message(found)] and found.payload == call.payload
     }
   }
 }

@@ -1,5 +1,5 @@
 import framing { Decoder, Event, Format, Layout, MoreBit }
-import ./events { message, too_large }
+import ./answers { message, too_large }
 import ./protocols { onc_rpc, seven_bits, tds }
 
 test "parts are joined, even empty ones, wherever the stream is cut" {

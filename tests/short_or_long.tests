@@ -1,5 +1,6 @@
 import framing { Decoder, Format, Layout, MoreBit, WrapOptions }
-import ./events { filler, message, too_large }
+import ./answers { message, too_large }
+import ./payloads { filler }
 import ./protocols { ldap }
 
 test "LDAP's padded lengths are read, and their first byte says how much is needed" {

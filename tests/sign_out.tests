@@ -1,6 +1,7 @@
 // The README's way to let the current message finish before the limit changes.
 import framing { Decoder, Event, WrapOptions }
-import ./events { filler, message, too_large }
+import ./answers { message, too_large }
+import ./payloads { Conversation, filler }
 import ./protocols { mqtt, trailing_flags }
 
 // How many more bytes surely belong to the current message. It's 0 if none is under way.
@@ -44,16 +45,14 @@ test "a message that's under way is delivered, and the next gets the new limit" 
 }
 
 type Limit = Int where 0 <= it <= 8
-type PieceSize = Int where 1 <= it <= 20
-data Outgoing { size: Limit, part_size: PieceSize }
-type Conversation = List<Outgoing> where 1 <= it.size <= 4
+type ShortSize = Int where 1 <= it <= 20
 
 test "the new limit starts just where the current message ends, or at once if there's none" (
   old_limit: Limit,
   new_limit: Limit,
-  sent: Conversation,
+  sent: Conversation<Limit, ShortSize>,
   has_bad_length: Bool,
-  read_size: PieceSize,
+  read_size: ShortSize,
 ) {
   format = trailing_flags()
   var wires = sent.map(outgoing => {

@@ -1,4 +1,4 @@
-// Short ways to say what a decoder should return.
+// Short ways to write a decoder's answers: its events, and whether its end is clean.
 import framing { Decoder, Event, Message, TooLarge }
 
 pub fn message(header: [u8], payload: [u8]) -> Event { :message(Message { header, payload }) }
@@ -11,5 +11,3 @@ pub fn is_clean(decoder: Decoder) -> Bool {
   decoder.finish() catch _ { return false }
   true
 }
-
-pub fn filler(size: Size) -> List<u8> { List.filled_by(size, at => u8(at % 251)) }
