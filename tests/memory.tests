@@ -1,14 +1,29 @@
-// Measures the heap that a decoder takes. `buffered` and the claims only count its bytes, and can't
-// see the room that's reserved for them.
-import framing { Decoder, Event, Format, Layout, MoreBit, TooLarge, WrapOptions }
+// Measures the heap that a decoder keeps between calls, and what its calls allocate. `buffered` and
+// the claims only count its bytes, and can't see the capacity that's reserved for them.
+import framing { Decoder, Event, Format, Layout, LengthForm, MoreBit, TooLarge, WrapOptions }
 import runtime
 import sim
 import tasks
 import ./payloads { Conversation, filler }
 
 type HeaderSize = Int where 3 <= it <= 70
+type Several<T> = List<T> where it.size > 0
+
+// Small messages often meet their limits to the byte.
 type ByteCount = Int where 0 <= it <= 700
 type ShortSize = Int where 1 <= it <= 300
+
+// Only larger ones are ever kept in pieces.
+type MessageSize = Int where 0 <= it <= 12_000
+type PartSize = Int where 1 <= it <= 6000
+type ReadSize = Int where 1 <= it <= 2000
+type Percent = Int where 90 <= it <= 200
+type LargeSize = Int where 20_000 <= it <= 100_000
+
+const no_limit = 1 << 40
+
+// What a payload takes beyond its bytes, once a limit that moves has split it into pieces.
+const cost_of_pieces = 2560
 
 // The runtime only counts what's in use for a task that has a limit.
 const counted = tasks.Limits { memory: 1 << 30 }
@@ -17,12 +32,12 @@ fn memory_left() -> Int {
   runtime.read(:memory_left) else panic("the heap isn't being counted")
 }
 
-// What the heap charges for a list with exactly this much room, which it rounds up.
-fn cost_of(room: Int) -> Int {
+// What the heap charges for a list with exactly this much capacity, which it rounds up.
+fn cost_of(capacity: Int) -> Int {
   tasks.isolated(limits: counted, () => {
     before = memory_left()
     var list = List<u8>()
-    list.reserve_exact(room)
+    list.reserve_exact(capacity)
     cost = before - memory_left()
     list.clear()  // This keeps it alive until it has been measured.
     cost
@@ -35,54 +50,130 @@ fn usage_since(before: Int, decoder: Decoder) -> Usage {
   Usage { heap: before - memory_left(), buffered: decoder.buffered() }
 }
 
-// What a new decoder has after each chunk, once the events have been dropped. If there are
-// `changes`, its limit is first set to each of those in turn.
-fn usage(
-  format: Format,
-  limit: Size,
+// The bytes for one read, which start `at` this place in the stream, and any change that goes with
+// it. Each test says what limit a change stands for.
+data Turn<Change> { number: Int, at: Int, chunk: [u8], change: Change? }
+
+// Goes through a stream with these sizes and changes, which are each repeated. `take_turn` returns
+// how many of its bytes it used.
+fn take_turns<Change: Plain>(
   stream: [u8],
-  chunk_size: Int,
-  changes: [ByteCount] = [],
-) -> List<Usage> {
+  read_sizes: [Int],
+  changes: [Change?],
+  take_turn: fn(Turn<Change>) -> Int,
+) {
+  var at = 0, number = 0
+  while at < stream.size {
+    chunk = stream[at..].first_items(read_sizes[number % read_sizes.size])
+    change = if changes.is_empty() { none } else { changes[number % changes.size] }
+    at += take_turn(Turn { number, at, chunk, change })
+    number += 1
+  }
+}
+
+// A new decoder's limit and usage after each read, once the events have been dropped. If the turn
+// then copies it or sets its limit, there's another pair for that.
+fn usage_in_turns(
+  format: Format,
+  first_limit: Size,
+  stream: [u8],
+  read_sizes: [Int],
+  limits: [Size?] = [],
+  copies: [Bool] = [],
+) -> List<(Size, Usage)> {
   tasks.isolated(limits: counted, () => {
-    var all = List<Usage>()
-    all.reserve(stream.size)
+    var all = List<(Size, Usage)>()
+    all.reserve(2 * stream.size)
     before = memory_left()
-    var decoder = Decoder(format, limit)
-    for chunk in stream.chunks(chunk_size) {
-      _ = decoder.feed(chunk)
-      if not changes.is_empty() {
-        _ = decoder.set_max_message_size(changes[all.size % changes.size])
+    var decoder = Decoder(format, first_limit), limit = first_limit
+    take_turns(stream, read_sizes, limits, turn => {
+      _ = decoder.feed(turn.chunk)
+      all.push((limit, usage_since(before, decoder)))
+
+      is_copied = copies.get(turn.number) == true
+      if is_copied { decoder = copy decoder }
+      if turn.change is some(changed) {
+        limit = changed
+        _ = decoder.set_max_message_size(limit)
       }
 
-      all.push(usage_since(before, decoder))
-    }
+      if is_copied or turn.change is not none { all.push((limit, usage_since(before, decoder))) }
+      turn.chunk.size
+    })
 
     all
   })
+}
+
+// What a new decoder has after each chunk, under a steady limit.
+fn usage(format: Format, limit: Size, stream: [u8], chunk_size: Int) -> List<Usage> {
+  usage_in_turns(format, limit, stream, [chunk_size]).map(((_, now)) => now)
+}
+
+// What a decoder has once it has read these bytes, and then had its limit lowered.
+fn usage_after_lowering(format: Format, stream: [u8], limit: Size) -> Usage? {
+  usage_in_turns(format, 20_000, stream, [stream.size], [limit]).last().map(((_, now)) => now)
+}
+
+// The heap stays within the limit and one header, and follows what has arrived.
+fn expect_within_bounds(all: [(Size, Usage)], header_size: Int, may_be_in_pieces: Bool = false) {
+  header_cost = cost_of(header_size)
+  for (limit, now) in all {
+    var most = cost_of(min(limit, 2 * now.buffered))
+    if may_be_in_pieces and now.buffered > 4096 { most = max(most, now.buffered + cost_of_pieces) }
+    expect now.buffered <= now.heap <= header_cost + most
+    if now.buffered == 0 { expect now.heap == 0 }
+  }
 }
 
 fn with_parts(header_size: Int) -> Format {
   Format(Layout { length_size: 3, header_size, more_bit: MoreBit { byte: 0, bit: 7 } })
 }
 
+// A length of under 3 is bad in this format.
+fn counting_whole_frames() -> Format {
+  Format(Layout { length_size: 3, counts: :whole_frame, more_bit: MoreBit { byte: 0, bit: 7 } })
+}
+
 fn message_of(format: Format, size: Int, max_part_size: Int) -> List<u8> {
   format.wrap(List.filled(size, u8(7)), WrapOptions { max_part_size })
 }
 
-test "a decoder's memory stays within the limit and one header, and follows what has arrived" (
+test "the heap keeps its bounds with any header, under a steady limit or one that changes" (
   header_size: HeaderSize,
   limit: ByteCount,
   sent: Conversation<ByteCount, ShortSize>,
-  chunk_size: ShortSize,
+  read_sizes: Several<ShortSize>,
+  changes: Several<ByteCount>,
 ) {
-  format = with_parts(header_size)
-  stream = sent.flat_map(outgoing => message_of(format, outgoing.size, outgoing.part_size))
-  header_cost = cost_of(header_size)
-  for now in usage(format, limit, stream, chunk_size) {
-    expect now.buffered <= now.heap <= header_cost + cost_of(min(limit, 2 * now.buffered))
-    if now.buffered == 0 { expect now.heap == 0 }
+  length_form = each(LengthForm.all)
+  (format, widest_header_size) = if length_form is :fixed {
+    (with_parts(header_size), header_size)
+  } else {
+    more_bit = MoreBit { byte: 1, bit: 7 }
+    (Format(Layout { length_form, length_size: 3, header_size, more_bit }), header_size + 2)
   }
+
+  stream = sent.flat_map(outgoing => message_of(format, outgoing.size, outgoing.part_size))
+  limits = changes.map(change => some(Size(change)))
+  steady = usage_in_turns(format, limit, stream, read_sizes)
+  changing = usage_in_turns(format, no_limit, stream, read_sizes, limits)
+  expect_within_bounds(steady + changing, widest_header_size)
+}
+
+// A copy doesn't have the original's spare capacity, so nothing may count on that being there.
+test "the heap keeps its bounds for a larger message, with copies and new limits at any point" (
+  size: MessageSize,
+  part_size: PartSize,
+  read_sizes: Several<ReadSize>,
+  percents: Several<Percent?>,
+  copies: List<Bool>,
+) {
+  format = with_parts(3)
+  limits = percents.map(percent => percent.map(share => Size(size * share / 100)))
+  stream = message_of(format, size, part_size)
+  all = usage_in_turns(format, size, stream, read_sizes, limits, copies)
+  expect_within_bounds(all, 3, may_be_in_pieces: limits.any(limit => limit is not none))
 }
 
 test "a message that fills the limit takes just that and one header" {
@@ -96,13 +187,13 @@ test "a message that fills the limit takes just that and one header" {
 
 test "a message in one part takes no more than its own size, however high the limit is" {
   format = with_parts(3)
-  most = usage(format, 1 << 40, message_of(format, 8200, 8200), 7).map(now => now.heap).max()
+  most = usage(format, no_limit, message_of(format, 8200, 8200), 7).map(now => now.heap).max()
   expect most == cost_of(8200) + cost_of(3)
 }
 
-test "a header that announces a large payload reserves room only for what has arrived" {
+test "a header that announces a large payload reserves memory only for what has arrived" {
   header = [u8(each(0x7f, 0xff)), 0xff, 0xff]
-  expect usage(with_parts(3), 1 << 40, concat([header, "a"]), 3) == [
+  expect usage(with_parts(3), no_limit, concat([header, "a"]), 3) == [
     Usage { heap: cost_of(3), buffered: 3 },
     Usage { heap: cost_of(3) + cost_of(2), buffered: 4 },
   ]
@@ -139,61 +230,24 @@ test "a payload that arrives a byte at a time doubles its buffer" {
 }
 
 test "the earlier parts are freed at a bad length, since they can never be delivered" {
-  format =
-    Format(Layout { length_size: 3, counts: :whole_frame, more_bit: MoreBit { byte: 0, bit: 7 } })
+  format = counting_whole_frames()
   stream = concat([message_of(format, 5000, 4000)[..3 + 4000], [0, 0, 2]])
   expect usage(format, 5000, stream, each(7, stream.size)).last() == Usage { heap: 0, buffered: 0 }
-}
-
-test "where the length varies, the memory stays within the limit and the widest header" (
-  header_size: HeaderSize,
-  limit: ByteCount,
-  sent: Conversation<ByteCount, ShortSize>,
-  chunk_size: ShortSize,
-) {
-  format = Format(Layout {
-    length_form: each(:base_128, :short_or_long),
-    length_size: 3,
-    header_size,
-    more_bit: MoreBit { byte: 1, bit: 7 },
-  })
-
-  stream = sent.flat_map(outgoing => message_of(format, outgoing.size, outgoing.part_size))
-  header_cost = cost_of(header_size + 2)
-  for now in usage(format, limit, stream, chunk_size) {
-    expect now.buffered <= now.heap <= header_cost + cost_of(min(limit, 2 * now.buffered))
-    if now.buffered == 0 { expect now.heap == 0 }
-  }
-}
-
-type Changes = List<ByteCount> where it.size > 0
-
-test "a decoder's memory stays within the limit that was set last" (
-  sent: Conversation<ByteCount, ShortSize>,
-  chunk_size: ShortSize,
-  changes: Changes,
-) {
-  format = with_parts(3)
-  stream = sent.flat_map(outgoing => message_of(format, outgoing.size, outgoing.part_size))
-  for turn, now in usage(format, 1 << 40, stream, chunk_size, changes) {
-    limit = changes[turn % changes.size]
-    expect now.buffered <= now.heap <= cost_of(3) + cost_of(min(limit, 2 * now.buffered))
-    if now.buffered == 0 { expect now.heap == 0 }
-  }
 }
 
 test "a lower limit frees a message that it drops, in a part or between two" {
   format = with_parts(3)
   (size, header_size) = each((3 + 4000, 3), (3 + 5000, 0))
-  expect usage(format, 20_000, message_of(format, 20_000, 5000)[..size], size, [10])
-    == [Usage { heap: cost_of(header_size), buffered: header_size }]
+  expect usage_after_lowering(format, message_of(format, 20_000, 5000)[..size], 10)
+    == Usage { heap: cost_of(header_size), buffered: header_size }
 }
 
-test "a lower limit frees the spare room of a message that carries on" {
-  // The first part leaves room for 1024 bytes. These stop in it, after it and in the last part.
+test "a lower limit frees the spare capacity of a message that carries on" {
+  // The first part leaves a capacity of 1024 bytes. These stop in it, after it and in the last
+  // part.
   format = with_parts(3)
   size = each(3 + 515, 3 + 520, 3 + 520 + 3 + 1)
-  expect usage(format, 20_000, message_of(format, 530, 520)[..size], size, [530]) is [now]
+  expect usage_after_lowering(format, message_of(format, 530, 520)[..size], 530) is some(now)
     and 515 <= now.buffered <= now.heap <= cost_of(530) + cost_of(3)
 }
 
@@ -211,43 +265,32 @@ test "a limit that's changed after every byte seldom moves the buffer" {
     }
   })
 
-  expect allocated <= 24 * 8192  // Each halving of the spare room may take a trim and a growth.
+  // That's under 40 copies of the payload, where a copy for every change would make 800.
+  expect allocated <= 24 * 8192
   expect decoder.feed([7]) is [:message(message)] and message.payload == List.filled(5000, u8(7))
 }
-
-// A read, and then a limit that's this percentage of a size, if there's one to set.
-data Turn { read_size: ReadSize, percent: Percent? }
-type ReadSize = Int where 1 <= it <= 2000
-type Percent = Int where 90 <= it <= 200
-type Turns = List<Turn> where it.size > 0
-type MessageSize = Int where 0 <= it <= 12_000
-type PartSize = Int where 1 <= it <= 6000
 
 test "the call that drops a message allocates nothing but its report" (
   size: MessageSize,
   part_size: PartSize,
-  turns: Turns,
+  read_sizes: Several<ReadSize>,
+  percents: Several<Percent?>,
 ) {
   // The last part's length is too small, so a message that no limit drops is dropped there.
-  format =
-    Format(Layout { length_size: 3, counts: :whole_frame, more_bit: MoreBit { byte: 0, bit: 7 } })
+  format = counting_whole_frames()
   parts = message_of(format, size / part_size * part_size + 1, part_size)
   stream = concat([parts[..parts.size - 4], [0, 0, 2]])
 
-  var decoder = Decoder(format, 1 << 40), at = 0, turn = 0
-  while at < stream.size {
-    Turn { read_size, percent } = turns[turn % turns.size]
-    turn += 1
-
+  var decoder = Decoder(format, no_limit)
+  take_turns(stream, read_sizes, percents, turn => {
     // Reading at most what's needed keeps a header and a payload out of the same call.
-    chunk = stream[at..].first_items(min(read_size, Int(decoder.needed())))
-    at += chunk.size
+    chunk = turn.chunk.first_items(Int(decoder.needed()))
     var event: Event? = none
     read_cost = sim.bytes_allocated(() => { event = decoder.feed_until_event(chunk).1 })
     if event is not none { expect read_cost <= 2 * format.header_size }  // It keeps one as well.
 
     held = decoder.buffered()
-    limit = percent.map(share => held * share / 100) else (1 << 40)
+    limit = turn.change.map(percent => held * percent / 100) else no_limit
     var report: TooLarge? = none
     cost = sim.bytes_allocated(() => { report = decoder.set_max_message_size(limit) })
     if report is not none {
@@ -255,87 +298,35 @@ test "the call that drops a message allocates nothing but its report" (
     } else if decoder.buffered() < held {
       expect cost == 0
     }
-  }
-}
 
-// What a payload takes beyond its bytes, once a limit that moves has split it into pieces.
-const cost_of_pieces = 2560
-
-// A copy doesn't have the original's spare room, so nothing may count on that being there.
-test "a decoder's memory keeps its bounds wherever it's copied, and whatever limits follow" (
-  size: MessageSize,
-  part_size: PartSize,
-  turns: Turns,
-  copies: List<Bool>,
-) {
-  format = with_parts(3)
-  stream = message_of(format, size, part_size)
-  all = tasks.isolated(limits: counted, () => {
-    var found = List<(Int, Usage)>()
-    found.reserve(2 * stream.size)
-    before = memory_left()
-    var decoder = Decoder(format, size), at = 0, turn = 0
-    while at < stream.size {
-      Turn { read_size, percent } = turns[turn % turns.size]
-      chunk = stream[at..].first_items(read_size)
-      _ = decoder.feed(chunk)
-      at += chunk.size
-      found.push((decoder.max_message_size(), usage_since(before, decoder)))
-
-      if copies.get(turn) == true { decoder = copy decoder }
-      if percent is some(share) { _ = decoder.set_max_message_size(size * share / 100) }
-      found.push((decoder.max_message_size(), usage_since(before, decoder)))
-      turn += 1
-    }
-
-    found
+    chunk.size
   })
-
-  has_changes = turns.any(turn => turn.percent is not none)
-  for (limit, now) in all {
-    var most = cost_of(min(limit, 2 * now.buffered))
-    if has_changes and now.buffered > 4096 { most = max(most, now.buffered + cost_of_pieces) }
-    expect now.buffered <= now.heap <= cost_of(3) + most
-    if now.buffered == 0 { expect now.heap == 0 }
-  }
-}
-
-// A read, under a limit that's this far above what it needs, or else a high one.
-data Move { read_size: ShortSize, slack: ByteCount? }
-type Moves = List<Move> where it.size > 0
-type LargeSize = Int where 20_000 <= it <= 100_000
-
-// Feeds a message in parts, under limits that move but always let it through. Returns the events.
-fn feed_under(edit decoder: Decoder, stream: [u8], part_size: Int, moves: [Move]) -> List<Event> {
-  var events = List<Event>(), at = 0, turn = 0
-  while at < stream.size {
-    Move { read_size, slack } = moves[turn % moves.size]
-    turn += 1
-
-    // This counts every part that the read reaches.
-    announced = (at + read_size).ceil_div(3 + part_size) * part_size
-    _ = decoder.set_max_message_size(announced + (slack else (1 << 40)))
-    events.append(decoder.feed(stream[at..].first_items(read_size)))
-    at += read_size
-  }
-
-  events
 }
 
 // A buffer that's moved has to be allocated again, so this bounds the time that's spent on that.
 test "however the limit moves, a message is whole, and is allocated only a few times over" (
   size: LargeSize,
   part_size: ShortSize,
-  moves: Moves,
+  read_sizes: Several<ShortSize>,
+  slacks: Several<ByteCount?>,
 ) {
   format = with_parts(3)
   payload = filler(size)
   stream = format.wrap(payload, WrapOptions { max_part_size: part_size })
   var decoder = Decoder(format, 0), events = List<Event>()
-  allocated =
-    sim.bytes_allocated(() => { events = feed_under(edit decoder, stream, part_size, moves) })
+  allocated = sim.bytes_allocated(() => {
+    take_turns(stream, read_sizes, slacks, turn => {
+      // The limit always lets the message through, since this counts every part that the read
+      // reaches.
+      announced = (turn.at + turn.chunk.size).ceil_div(3 + part_size) * part_size
+      _ = decoder.set_max_message_size(announced + (turn.change else no_limit))
+      events.append(decoder.feed(turn.chunk))
+      turn.chunk.size
+    })
+  })
+
   expect events is [:message(message)] and message.payload == payload
-  reads = (stream.size / moves.sum(move => move.read_size) + 1) * moves.size
+  reads = (stream.size / read_sizes.sum() + 1) * read_sizes.size
   expect allocated <= 8 * stream.size + 64 * (reads + size / part_size)
 }
 
@@ -352,7 +343,7 @@ fn in_pieces(format: Format) -> Decoder {
   decoder
 }
 
-test "a message in pieces has no spare room, and a copy of it is delivered whole too" {
+test "a message in pieces has no spare capacity, and a copy of it is delivered whole too" {
   format = with_parts(3)
   now = tasks.isolated(limits: counted, () => {
     before = memory_left()
@@ -370,8 +361,7 @@ test "a message in pieces has no spare room, and a copy of it is delivered whole
 }
 
 test "a message in pieces isn't joined to be dropped, by a limit, a header or a bad length" {
-  format =
-    Format(Layout { length_size: 3, counts: :whole_frame, more_bit: MoreBit { byte: 0, bit: 7 } })
+  format = counting_whole_frames()
   (limit, header) = each((444_599, [u8(0), 0, 3]), (444_600, [0, 0, 4]), (444_600, [0, 0, 2]))
   var decoder = in_pieces(format), event: Event? = none
   allocated = sim.bytes_allocated(() => {
