@@ -14,9 +14,13 @@
 11. Nothing that a peer sends can crash or hang my program, which can be released with `must not panic` and `must terminate` whichever calls and layouts it uses.
 
 ## Other rules
+- A layout is refused if its `length_size` is out of range, if its length is outside the header or its widest header would be over 2^56 bytes, if its bit is outside the header or in a length that varies, or if its length at its widest can't count a byte of payload. The error names the first of those.
 - A message may be empty, and may have any number of parts. One of exactly the limit is delivered.
-- A length that's too small to count its header is reported at the header's end.
-- A bad length is reported once, and all later bytes are ignored. Messages before it are still delivered, but the earlier parts of an unfinished one aren't.
+- A length is malformed if it would be wider than the widest, if its number is over 2^64 - 1, or if it's short or long and begins with 128. It's reported at the first byte that shows that, with the header's bytes up to and including that one. One that's too small to count its header is reported at the header's end.
+- A bad length is reported once, and no new limit undoes it. Messages before it are still delivered. The earlier parts of an unfinished one aren't, and are freed at once.
+- A decoder holds at most a header while it skips a message.
+- If a lower limit drops a message between two parts, and the next header never comes or has a bad length, the cut-short end or the bad length is the only report.
 - `finish` changes nothing, so a decoder can still be fed after it.
+- Only an empty message is wrapped with an empty frame.
 - If wrapping has several problems, a malformed length in the given header comes first, then given bytes that run past that header's end, and then a payload that's too long.
 - A limit that never changes never splits a message into pieces.

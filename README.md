@@ -1,7 +1,7 @@
 # framing
-Cuts a byte stream into whole messages by a length header that you describe. It joins messages that are sent in continued parts, skips those over your size limit without buffering them, and wraps outgoing ones. It does no input or output, so it works with any connection, pipe or file.
+A connection delivers bytes with no regard for where messages end. This package cuts them into whole messages, by a length header that you describe. It joins messages that come in parts, skips those over your size limit without buffering them, and wraps the ones that you send. It does no input or output, so it works with any connection, pipe or file.
 
-Add it to a project with `stet add DIR my/framing`, where DIR is this folder.
+Add it to a project with `stet add DIR my/framing`, where DIR is this folder. This program prints `hello` and `world`.
 
 ```stet
 import my/framing { Decoder, EndError, Format, Layout }
@@ -25,10 +25,10 @@ fn main() {
 }
 ```
 
-demo/main.stet does the same with continued parts and a message that's too large. Build it with `stet build demo/main.stet -o tmp/demo`, and run `tmp/demo`.
+demo/main.stet does the same with parts and a message that's too large.
 
 ## Describing a header
-A frame is a header and then a payload. `Format(layout)` fails if the layout is impossible.
+A frame is a header and then a payload, and a message is one frame or several parts. You describe the header with a `Layout`, and `Format(layout)` fails if that's impossible.
 
 | Field of `Layout` | What it says | Default |
 |-|-|-|
@@ -47,9 +47,7 @@ If that bit is inside a fixed length, the length is the field's other bits, clos
 | `:base_128` | Each byte gives seven bits, the least significant first. A set top bit means that another byte follows. | 1 to 10 bytes |
 | `:short_or_long` | A first byte below 128 is the length. Otherwise its low seven bits say how many bytes follow, and those hold the length, big-endian, as in ASN.1 BER. | 1 to 9 bytes, counting the first |
 
-For these, state the positions and `header_size` as if the length took one byte. What follows it moves along as it widens, and a length that counts itself counts the width that it has in that frame. `format.header_size` is then the narrowest header's size, and `format.widest_header_size` is the widest one's.
-
-Each frame is sent with the narrowest length that can say its number. A wider one is accepted, up to the widest. A length is malformed if it would be wider than that, if its number is over 2^64 - 1, or if it's short or long and begins with 128. That's a `:bad_length`, with the header's bytes up to and including the first that shows it.
+For these, state the positions and `header_size` as if the length took one byte. What follows it moves along as it widens, and a length that counts itself counts the width that it has. `format.header_size` and `format.widest_header_size` give the two extremes. Any width up to the widest is accepted, and the narrowest is sent.
 
 | Protocol | Layout |
 |-|-|
@@ -61,28 +59,33 @@ Each frame is sent with the narrowest length that can say its number. A wider on
 | Delimited protobuf | `Layout { length_form: :base_128, length_size: 10 }` |
 | LDAP | `Layout { length_at: 1, length_form: :short_or_long, length_size: 5 }` |
 
-Only the length can vary in size, and not a header's other fields. The decoder doesn't compare the headers of a message's parts, so if a peer interleaves the parts of different messages, they're joined with no warning.
+Only the length can vary in size. The headers of a message's parts aren't compared, so interleaved parts of different messages are joined with no warning.
 
 ## Calls
 | Call | What it does |
 |-|-|
 | `format.wrap(payload)` | Returns the bytes to send. A payload that doesn't fit in one frame is split into parts, or refused if there's no `more_bit`. |
-| `format.wrap(payload, WrapOptions { header: "Q", max_part_size: 4096 })` | Also sets the header's other bytes, and limits each frame's payload. `header` starts at the header's first byte, and the length is written over it, so pad it to reach a field that follows the length. It's filled out with zeros and read as a header, so a length that varies is replaced whatever its width, and you can relay a message with the header that it came with. |
-| `format.wrap_into(edit wire, payload)` | Appends those bytes to a list. |
-| `decoder.feed(chunk)` | Returns the events that the chunk completes. A message has its `payload` and its last part's `header`, just as it arrived. |
+| `format.wrap(payload, WrapOptions { header: "Q", max_part_size: 4096 })` | Also sets the header's other bytes, and limits each frame's payload. `header` starts at the header's first byte, so pad it to reach a field after the length. It's filled out with zeros and its length is replaced, so you can relay a message with the header that it came with. |
+| `format.wrap_into(edit wire, payload)` | Appends those bytes to a list, or nothing if it fails. |
+| `format.max_frame_payload()` | Says the most payload that one frame can carry. |
+| `decoder.feed(chunk)` | Returns the events that the chunk completes. A message has its `payload` and its last part's `header`. |
 | `decoder.feed_until_event(chunk)` | Stops at the byte that completes the first event, and returns `(bytes_used, event?)`. Use it to take one message at a time, or to switch protocols. |
-| `decoder.needed()` | Says the fewest bytes that could complete the current header or frame. The peer chooses that number, so read at most a buffer's worth at a time. It's 0 after a `:bad_length`, so stop reading then. |
+| `decoder.needed()` | Says the fewest bytes that could complete the current header or frame. The peer chooses that number, so read at most a buffer's worth at a time. |
 | `decoder.buffered()` | Says how many bytes the decoder holds. |
 | `decoder.max_message_size()` | Says what its limit is. |
-| `decoder.set_max_message_size(limit)` | Changes the limit at once. It returns a `TooLarge` if that drops a message whose payload was being read (see below). |
+| `decoder.set_max_message_size(limit)` | Changes the limit at once, and may return a `TooLarge`. |
 | `decoder.finish()` | Fails with `:cut_short` or `:bad_length` unless the stream is between two messages. |
 
-The size limit is on a message's joined payload. A message is reported as `:too_large` as soon as a header takes it over the limit, so you can hang up if you'd rather not wait while it's skipped. The end of a skipped message is no event, so `feed_until_event` reads on past it. To switch protocols there, give `feed_until_event` at most what's `needed()`, for as long as `finish()` fails with `:cut_short`. It then succeeds, or fails with `:bad_length` if a later part had one. `feed_to_message_end` in proved.stet is that loop.
+A `:bad_length` is one that's malformed or too small to count its header. The decoder then ignores the rest of the stream and needs 0 bytes, so stop reading. A peer can also keep a message open forever with empty parts, so give your reads a deadline.
 
-## Changing the limit
-You can set a decoder's limit at any point in the stream, as often as you like. The decoder keeps its place, and each header that's completed from then on is judged by the new limit, along with its message's earlier parts. A message that's being skipped stays skipped, and a bad length stays final.
+## Limits
+The limit is on a message's joined payload. It can be from 0 to 2^56, as can a layout's numbers, and a `max_part_size` is at least 1. Other values can panic in your own code, so check one that comes from a setting. For no limit, use `1 << 56`, and not `Int.max_value()`.
 
-**To raise it after a sign-in,** take one event at a time with `feed_until_event`, and set the limit before you pass in the rest of the read. `feed` would already have judged the whole read by the old limit.
+A message is reported as `:too_large` as soon as a header takes it over the limit, and is then skipped. Its end is no event. To stop there, give `feed_until_event` at most what's `needed()` for as long as `finish()` fails with `:cut_short`.
+
+You can change the limit at any point, as often as you like, and it judges each header that's completed afterward. A partly read message carries on if what it has announced still fits. Otherwise it's dropped, and a higher limit never brings back a message that's being skipped. If you drop one in a part's payload, `set_max_message_size` returns the only report, so handle that as you would a `:too_large`. Between parts, the next header gives the `:too_large`.
+
+**To raise it after a sign-in,** take one event at a time, since `feed` would judge the whole read by the old limit.
 
 ```stet
 fn read_chunk(edit decoder: Decoder, chunk: [u8]) -> List<Event> {
@@ -101,15 +104,7 @@ fn read_chunk(edit decoder: Decoder, chunk: [u8]) -> List<Event> {
 }
 ```
 
-**If you lower it partway through a message,** that message carries on if what its headers have announced so far is within the new limit. Otherwise its payload is freed at once, which takes no memory but the report's, and it's skipped, even if you raise the limit again. It's reported once, with a whole header:
-- In a part's payload, `set_max_message_size` returns the `TooLarge`, and `feed` doesn't repeat it. So handle that result as you would a `:too_large`.
-- Between two parts, or inside a later part's header, you get the usual `:too_large` when that header is complete.
-
-For a message that carries on, lowering the limit may briefly take more memory: **up to the new limit, on top of what the decoder has.** Its bytes move to a smaller block before the old one is freed, and that can stop a task that's short of memory.
-
-**You can share out memory by setting the limit around each read.** However it moves, reading takes time in step with the bytes and the calls, and a decoder gives back its spare room as soon as that's over the limit. To do both, it may keep a message in a few pieces until it's complete. Those take up to 3 KiB beyond their bytes, even if the limit is closer than that, and joining them briefly takes up to a seventh more.
-
-**To let the current message finish under the old limit,** as after a sign-out, keep the new limit in a variable, and feed at most what's `needed()` until the message has ended. Don't wait for an event, since a message that's being skipped has already had its own. This works whether the message is delivered, is skipped or meets a bad length, and when none is under way.
+**To let the current message finish under the old limit,** as after a sign-out, feed at most what's `needed()` until it has ended. Don't wait for an event, since a message that's being skipped has already had its own.
 
 ```stet
 // How many more bytes surely belong to the current message. It's 0 if none is under way.
@@ -137,50 +132,31 @@ fn read_chunk(edit decoder: Decoder, edit next_limit: Size?, chunk: [u8]) -> Lis
 }
 ```
 
-If the sign-out is itself a message on this stream, none is under way, so set the limit as for a sign-in.
+## Memory
+**Between calls,** a decoder reserves at most its limit plus the widest header, as the allocator rounds them, and nothing between messages. Its memory grows as bytes arrive, and not when a header announces them. It gives back what's over a lower limit at once, so you can share out memory by setting the limit around each read. A message that a moving limit has split into pieces may take up to 3 KiB beyond its bytes, even if the limit is closer than that. JavaScript builds may reserve more.
+
+**During a call,** it can take more than the limit, which can stop a task that's short of memory.
+- A buffer that grows may keep its old block until its bytes have moved, and joining pieces takes up to a seventh more.
+- Lowering the limit for a message that carries on takes up to the new limit, on top of what the decoder has. Dropping one takes only its report.
+- The limit doesn't count the events that `feed` returns. Each takes about 75 bytes, even for an empty message, so keep chunks small or use `feed_until_event`.
+
+**Wrapping** in parts can reserve twice the message, such as 200 MiB for 100, and more if the parts are smaller than their headers.
 
 ## What's proved
 These hold for every layout and limit.
+- A layout is refused just when it's impossible. Any other reads and writes the length and the bit as the tables say, and the seven above give the payload sizes that their protocols' formulas do.
+- Under a steady limit, the events, what's needed and whether the end is clean don't depend on how the stream is cut into chunks.
+- A message gives exactly one event, whatever its parts and the widths of their lengths. That's its payload if it's within a steady limit, and `:too_large` if it isn't. What follows it is read as if the stream began there.
+- A decoder never needs a byte beyond the current message, and the end is clean only between messages. `feed_until_event` stops at the very byte that completes its event, and the loop for a skipped message stops at its end.
+- A decoder never holds more bytes than its current limit plus the widest header, or delivers a message that's over that limit.
+- Changing the limit never alters what's needed or whether the end is clean. A message that arrives in full still gives exactly one event, counting a `TooLarge` that the change returns, and is only dropped if it's over one of the limits. After a change between messages, the decoder reads as a new one would.
+- Wrapping fills every part but the last, sends each length at its narrowest, and keeps your other header bits. It fails only for a `header` that's malformed or too long, or a payload that needs parts when the format has none.
+- No call panics or loops forever, unless memory runs out, so your program can say `must not panic` and `must terminate`.
 
-**Layouts**
-- A layout is refused just when its `length_size` is out of range for its form, its length or its bit is outside the header, its widest header would be over 2^56 bytes, its bit is in a length that varies, or its length at its widest can't count a byte of payload. The error names the first problem.
-- Any other layout gives a `Format` that reads and writes the length and the bit as the tables above say. For the seven protocols above, the payload's size is also proved equal to that protocol's own formula, for every header.
-
-**Receiving, while the limit stays the same**
-- The events, what's needed and whether the end is clean depend only on the stream, and not on how it's cut into chunks.
-- A message that was wrapped, or split into parts in any other way and with any widths that are allowed, gives exactly one event: its payload if it's within the limit, and `:too_large` if it isn't. What follows it is read as if the stream began there.
-- Partway through a header, a decoder needs the fewest bytes that could complete it. A malformed length is reported at the first byte that shows it.
-- `feed_until_event` stops at the very byte that completes the event, however the stream is cut. After a message that's within the limit, it has used all of that message's bytes, and none that follow.
-- The loop under Calls for the rest of a skipped message stops exactly at that message's end, or at a bad length in it, unless the bytes run out first.
-- A decoder never holds more bytes than its limit plus one header, the widest that the layout allows. It holds at most a header while it skips, and nothing between messages or after a bad length. That counts bytes, and not the memory that's reserved for them.
-- Partway through a message, a decoder needs at least one byte and no more than the rest of that message, and the end isn't clean. Between messages it is. `finish` fails with `:bad_length` just when the stream had one.
-
-**Changing the limit.** In these rules, a `TooLarge` that `set_max_message_size` returns counts as an event. If you discard it, nothing else tells you that the message was dropped.
-- Whatever the bytes are and wherever the limit changes, what's needed and whether the end is clean are as they would have been with no change. At a clean end, so is the number of events.
-- After a change between messages, the rest of the stream is read as a new decoder with that limit would read it.
-- A partly read message that fits the new limit keeps its bytes, and later headers are judged by that limit. A message that's being skipped stays skipped.
-- A partly read message that doesn't fit is dropped, and reported at once if a part's payload was being read. Otherwise it's reported at the next part's header, so not at all if the stream ends first or that header has a bad length.
-- A message that arrives in full gives exactly one event, however the limit changes meanwhile. That's its whole payload, or `:too_large`, which it only gets if it's over one of those limits.
-- No message is delivered that's over the limit in force, and the bound on the bytes held is by that limit, from the moment that it's set.
-
-**Sending**
-- Each part but the last has as much payload as the length and `max_part_size` allow, and the last has the rest. So only an empty message gets an empty frame.
-- Every length is as narrow as it can be: no shorter header announces the same payload.
-- Every part's header has the bytes that you gave and then zeros, apart from the length and the bit. Those reach the receiver with the message, or with its `:too_large`.
-- Wrapping fails just when the given header bytes have a malformed length or run past their header's end, or the payload needs parts and the format has none. The error says which, and nothing is appended.
-
-**No call panics or loops forever,** whatever the bytes are, so your program can say `must not panic` and `must terminate`. Running out of memory isn't covered, and nor is time. A peer can keep a message open forever with empty parts, so give your reads a deadline.
-
-A limit or a number in a layout has to be from 0 to 2^56, and a `max_part_size` at least 1. Any other value can panic in your own code, so check one that comes from a setting. For no limit, use `1 << 56`, and not `Int.max_value()`.
-
-The proofs stop at three definitions, which are for a person to check: layout_meaning.stet says what a layout means, varying_meaning.stet what a length that varies does, and meaning.stet what a stream and a wrapping do. laws.stet and proved.stet state the laws that span several calls.
+The proofs rest on the definitions in meaning.stet and the `*_meaning.stet` files, which a person has to check. The laws are in laws.stet, proved.stet and protocol_laws.stet.
 
 ## What's only tested
-- That those definitions are what real peers do. The tests have frames of the protocols above, written by hand and not captured, and compare generated layouts, streams and changes of limit with a plain reader, and for lengths that vary, a plain writer.
-- The memory that a decoder reserves. tests/memory.tests measures the heap between calls, in native code. (JavaScript builds may reserve more.) The heap stays within the limit plus one header, as the allocator rounds them, grows only as bytes arrive, and is all freed after each message, in a copied decoder too. It's within a lower limit as soon as that's set, apart from the 3 KiB for pieces, and dropping a message allocates only its report. The function that chooses a buffer's next size is proved to stay within twice its bytes and the bound that it's given, and each piece to be over eight times as large as the next, but what's reserved is only tested.
-- That the time is in step with the bytes and the calls, however the limit moves. tests/memory.tests bounds what's allocated under generated limits. test/large.stet times 100 MiB under limits that are set around each read (about 0.2 s), and 400 decoders that take turns.
-- That a program with those two `must` lines can be released. test/release.sh releases the examples above, and a program that makes every call.
-- The examples for a sign-in and a sign-out. The second is tried at every byte of generated streams.
-- Real sizes. test/large.stet reads 5 million small messages (about 30 ns each when built, or 60 if the length varies), joins 100 MiB from a million parts, skips 8 GiB, and measures the heap at a limit of 33 MiB, and under one that falls 100,000 times. It also delivers MQTT's largest frame, and skips LDAP's.
-
-Nothing bounds the peak during a call. A buffer that grows, or is trimmed for a lower limit, may keep its old block until its bytes have moved, and the limit doesn't count the events that `feed` returns. Those take about 75 bytes each, even for an empty message, so keep chunks small, or take one at a time with `feed_until_event`.
+- The definitions are compared with a plain reader and writer, and with frames of the protocols above that were written by hand, and not captured from real peers.
+- The memory that a decoder reserves between calls, and what dropping a message allocates, are measured in native code. The other figures under Memory have no test.
+- Tests check that reading takes time in step with the bytes and the calls, however the limit moves, with messages of 100 MiB.
+- The three examples here are released under both `must` lines, and tested.
