@@ -113,6 +113,7 @@ fn Format.narrowest_width(self, payload_size: u64) -> Width {
   claim every narrower in 1..result { payload_size > @max_payload_at(narrower) }
 
   for width in 1..@widest {
+    // No narrower width could count it.
     invariant every narrower in 1..width { payload_size > @max_payload_at(narrower) }
 
     most = max_length(@length_form, width, @flag)
@@ -157,6 +158,7 @@ fn read_base_128(field: [u8]) -> u64 {
 
   var number: u64 = 0
   for at, byte in reverse field {
+    // The number so far is that of the more significant bytes.
     invariant number == base_128_number(field, at, field.size - at)
 
     number = 128 * number + u64(byte % 128)
